@@ -1,0 +1,2 @@
+# Kiosk Update Waves
+A TCP queue that releases content updates to museum kiosks in widening waves.

@@ -1,0 +1,6 @@
+// What the server knows about one kiosk.
+import ./names { Name }
+
+pub data Profile { model: Name, language: Name, room: Name }
+
+pub data Kiosk { profile: Profile }
