@@ -1,10 +1,11 @@
-// waves --listen HOST:PORT [--data DIR]
+// STAFF_TOKENS=NAME:TOKEN,… waves --listen HOST:PORT [--data DIR]
 //
 // Releases content updates to museum kiosks in widening waves. README.md lists the commands.
 import cli
 import net
 import system
 import tasks
+import server/config
 import server/listener
 import server/saved_state
 import ./state { database }
@@ -15,13 +16,13 @@ data Options is cli.Cli {
   data: cli.File?,      // the folder that holds the fleet and the queue (data by default)
 }
 
-fn serve(address: net.Address) {
+fn serve(address: net.Address, staff_tokens: config.Tokens) {
   has_listened = listener.serve(
     address.host,
     address.port,
     talk.options,
     port => Console.line("listening on {address.line_with_port(port)}"),
-    connection => talk.handle_connection(edit connection),
+    connection => talk.handle_connection(edit connection, staff_tokens),
     talk.send_goodbye,
   )
   if not has_listened { tasks.quit(1) }
@@ -32,8 +33,9 @@ fn serve(address: net.Address) {
 fn main() {
   system.private_file_modes()
   options = cli.read<Options>("waves")
+  staff_tokens = config.tokens_from_env("STAFF_TOKENS")
   folder: Path = options.data?.path() else "data"
   with saved_state.Store = database.open_in(folder, saved_state.Options {}) {
-    database.upkeep().run(() => serve(options.listen))
+    database.upkeep().run(() => serve(options.listen, staff_tokens))
   }
 }

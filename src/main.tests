@@ -3,8 +3,18 @@ import server/scenarios { checkpoint, power_loss, send_sigterm, start, write_byt
 
 with scenarios
 
+const staff_token = "0123456789abcdef"
+
+// Starts the server, with the connection "staff" signed in.
 fn with_server(scenario: fn()) {
-  scenarios.run(main, settings: ["--listen", "127.0.0.1:8090"], scenario)
+  scenarios.run(
+    main,
+    settings: ["--listen", "127.0.0.1:8090", "STAFF_TOKENS=ann:{staff_token}"],
+    () => {
+      sign_in_staff("staff")
+      scenario()
+    },
+  )
 }
 
 // Sends a request on the named connection, which stays open. Returns the reply, which is empty if
@@ -13,24 +23,78 @@ fn send(connection: Str, request: Str) -> Text {
   write_bytes(connection, "{request}\n", 10s).bytes().utf8_lossy().trim_end()
 }
 
+fn sign_in_staff(connection: Str) { expect send(connection, "STAFF {staff_token}") == "OK" }
+
+// Sends a command that's answered with a kiosk's token, and returns the token.
+fn token_from(command: Str) -> Text {
+  send("staff", command).strip_prefix("OK ") else panic("{command} was rejected")
+}
+
+fn is_denied(connection: Str, request: Str) -> Bool {
+  reply = write_bytes(connection, "{request}\n", 10s)
+  reply.bytes() == "ERR denied\n" and reply.is_closed()
+}
+
 test "the fleet survives a power failure" {
   with_server(() => {
-    expect send("before", "ADD b touch fr hall") == "OK"
-    expect send("before", "ADD a touch en hall") == "OK"
+    _ = token_from("ADD b touch fr hall")
+    token = token_from("ADD a touch en hall")
     power_loss()
     start([])
+    expect send("a", "KIOSK a {token}") == "OK"
+    sign_in_staff("after")
     expect send("after", "ADD a wall en hall") == "ERR exists"
     expect send("after", "KIOSKS") == "OK 2\na touch en hall\nb touch fr hall"
     expect send("after", "KIOSKS a") == "OK 1\nb touch fr hall"
   })
 }
 
+test "a stranger gets nothing without the right token" {
+  with_server(() => {
+    token = token_from("ADD a touch en hall")
+    _ = token_from("ADD b touch en hall")
+    for request in [
+      "KIOSKS",
+      "TOKEN a",
+      "ADD",
+      "STAFF guess",
+      "STAFF {token}",
+      "KIOSK a {staff_token}",
+      "KIOSK b {token}",
+      "KIOSK nobody {token}",
+    ] {
+      expect is_denied(request, request)
+    }
+  })
+}
+
+test "a kiosk can't use the staff's commands, or become another kiosk" {
+  with_server(() => {
+    token = token_from("ADD a touch en hall")
+    for request in ["KIOSKS", "TOKEN a", "KIOSK a {token}"] {
+      expect send(request, "KIOSK a {token}") == "OK"
+      expect is_denied(request, request)
+    }
+  })
+}
+
+test "a new token replaces the old one, and neither is saved" {
+  with_server(() => {
+    first = token_from("ADD a touch en hall")
+    second = token_from("TOKEN a")
+    expect is_denied("thief", "KIOSK a {first}")
+    expect send("a", "KIOSK a {second}") == "OK"
+    for token in [first, second] { expect scenarios.count_writes_containing(token) == 0 }
+  })
+}
+
 test "a line that isn't a command closes the connection, and the lines after it aren't run" {
   with_server(() => {
-    reply = write_bytes("stranger", "HELLO\nADD a touch en hall\n", 1s)
+    reply = write_bytes("staff", "HELLO\nADD a touch en hall\n", 1s)
     expect reply.bytes() == "ERR unknown\n"
     expect reply.is_closed()
-    expect send("staff", "KIOSKS") == "OK 0"
+    sign_in_staff("again")
+    expect send("again", "KIOSKS") == "OK 0"
   })
 }
 

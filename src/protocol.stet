@@ -3,17 +3,22 @@ import ./kiosks { Profile }
 import ./names { Name }
 import ./rejection { Rejection }
 
-pub type Request = query(Query) | command(Command)
+pub type Request = sign_in(SignIn) | query(Query) | command(Command)
+
+pub type SignIn = staff(token: Text) | kiosk(name: Name, token: Text)
 
 pub type Query = kiosks(after: Name?)
 
-pub type Command = add(kiosk: Name, profile: Profile)
+pub type Command = add(kiosk: Name, profile: Profile) | new_token(kiosk: Name)
 
 pub fn parse(line: [u8]) -> Request {
   text = line.utf8() else fail Rejection.unknown
   match text.words().list()[..] {
+    ["STAFF", token] => :sign_in(:staff(token))
+    ["KIOSK", name, token] => :sign_in(:kiosk(parse_name(name), token))
     ["ADD", kiosk, model, language, room] =>
       :command(:add(parse_name(kiosk), parse_profile(model, language, room)))
+    ["TOKEN", kiosk] => :command(:new_token(parse_name(kiosk)))
     ["KIOSKS"] => :query(:kiosks(none))
     ["KIOSKS", after] => :query(:kiosks(parse_name(after)))
     [word, ..] if is_command(word) => fail Rejection.args
@@ -21,7 +26,7 @@ pub fn parse(line: [u8]) -> Request {
   }
 }
 
-fn is_command(word: Str) -> Bool { word is "ADD" | "KIOSKS" }
+fn is_command(word: Str) -> Bool { word is "STAFF" | "KIOSK" | "ADD" | "TOKEN" | "KIOSKS" }
 
 fn parse_name(word: Str) -> Name { Name.of(word) else fail Rejection.bad }
 

@@ -1,7 +1,12 @@
-// Why a request was rejected. The client gets "ERR" and the case's name.
-pub type Rejection =
-  | unknown  // There's no such command.
-  | args     // It has the wrong number of arguments.
-  | bad      // An argument is malformed or out of range.
-  | exists   // That name is taken.
-  | full     // There's no room for another kiosk or release.
+// Why a request was rejected. The client gets "ERR" and the case's name. After some of them the
+// connection is closed, since the client may be a stranger or speak another protocol.
+pub table Rejection | closes_connection: Bool {
+  unknown           | true   // There's no such command.
+  denied            | true   // The token is wrong, or the command isn't for this caller.
+  overloaded        | true   // There have been too many connections or wrong tokens.
+  args              | false  // The command has the wrong number of arguments.
+  bad               | false  // An argument is malformed or out of range.
+  missing           | false  // There's no such kiosk or release.
+  exists            | false  // That name is taken.
+  full              | false  // There's no room for another kiosk or release.
+}

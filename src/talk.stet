@@ -2,12 +2,14 @@
 // only what's on disk.
 import error
 import net
+import server/config
 import server/listener
 import server/rules
 import ./commands
 import ./protocol
 import ./queries
 import ./rejection { Rejection }
+import ./sessions { Session }
 import ./state { database }
 
 const max_line_size = 4_096
@@ -18,14 +20,15 @@ pub const options: listener.Options = listener.Options {
   shutdown_timeout: 4s,
 }
 
-pub fn handle_connection(edit connection: listener.Connection) {
+pub fn handle_connection(edit connection: listener.Connection, staff_tokens: config.Tokens) {
+  var session: Session? = none
   loop {
     connection.mark_idle()  // A shutdown doesn't wait for a connection that is between requests.
     line = connection.read_line(max_line_size)
-    reply = respond(line) catch e {
+    reply = respond(edit session, staff_tokens, connection.socket, line) catch e {
       match e {
-        // The client may be speaking another protocol, so its later lines mustn't run as commands.
-        Rejection(:unknown) => return connection.send("ERR unknown\n")
+        Rejection(reason) if reason.closes_connection =>
+          return connection.send("ERR {reason.name}\n")
         Rejection(reason) => "ERR {reason.name}"
         error.Error(failure) => {
           Log.line("can't save a change: {failure}")
@@ -38,11 +41,27 @@ pub fn handle_connection(edit connection: listener.Connection) {
   }
 }
 
-fn respond(line: [u8]) -> Text {
-  match protocol.parse(line) {
-    :query(query) => queries.run(database.state(), query)
-    :command(command) =>
+// This is the one place that decides who may send what.
+fn respond(
+  edit session: Session?,
+  staff_tokens: config.Tokens,
+  socket: net.Conn,
+  line: [u8],
+) -> Text {
+  request = protocol.parse(line) catch reason {
+    // A stranger can't hold a connection open by sending malformed commands.
+    fail if session is none and reason is not :unknown { Rejection.denied } else { reason }
+  }
+
+  match (session, request) {
+    (none, :sign_in(credentials)) => {
+      session = sessions.sign_in(database.state(), staff_tokens, socket, credentials)
+      "OK"
+    }
+    (some(:staff), :query(query)) => queries.run(database.state(), query)
+    (some(:staff), :command(command)) =>
       database.change(rules.no_caller(), (state, _) => commands.run(edit state, command))
+    else => fail Rejection.denied
   }
 }
 
