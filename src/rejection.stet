@@ -9,4 +9,7 @@ pub table Rejection | closes_connection: Bool {
   missing           | false  // There's no such kiosk or release.
   exists            | false  // That name is taken.
   full              | false  // There's no room for another kiosk or release.
+  nobody            | false  // The release affects no kiosk.
+  no_safe_wave      | false  // No first wave can cover everything and spare a kiosk in each room.
+  gave_up           | false  // The search for a first wave took too long.
 }
