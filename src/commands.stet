@@ -1,18 +1,24 @@
 // The staff's commands that write. Each one edits a draft of the State, which is discarded if the
 // command is rejected, so a command doesn't have to undo its earlier edits.
 import ./kiosks { Kiosk, Profile }
-import ./names { Name }
+import ./names { Name, ReleaseId }
 import ./protocol { Command }
 import ./rejection { Rejection }
-import ./state { max_kiosks, State }
+import ./releases { Release }
+import ./rollout
+import ./state { max_kiosks, max_releases, State }
 import ./tokens
 
 // Returns the reply.
 pub fn run(edit state: State, command: Command) -> Text {
-  match command {
+  reply = match command {
     :add(name, profile) => "OK {add_kiosk(edit state, name, profile)}"
     :new_token(name) => "OK {replace_token(edit state, name)}"
+    :queue(release) => "OK {queue(edit state, release)}"
   }
+
+  rollout.advance(edit state)
+  reply
 }
 
 // Returns the kiosk's token.
@@ -30,4 +36,15 @@ fn replace_token(edit state: State, name: Name) -> Text {
   kiosk.token = tokens.hash(token)
   state.kiosks.put(name, kiosk)
   token
+}
+
+fn queue(edit state: State, release: Release) -> ReleaseId {
+  id = ReleaseId(state.releases.size() + 1)
+  if state.releases.has_conflict(id, release) { fail Rejection.exists }
+  if state.releases.size() >= max_releases { fail Rejection.full }
+
+  // The wave is planned when the release's turn comes, but staff hear now if there wouldn't be one.
+  _ = rollout.plan_first_wave(state, id, release.audience)
+  state.releases.insert(id, release)
+  id
 }

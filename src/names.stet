@@ -5,6 +5,17 @@
 // can't be spelled as two.
 pub type Name = Text where is_name(it)
 
+// Where a kiosk fetches a release from, such as a URL.
+pub type Location = Text where 1 <= it.size <= 1_024 and it.bytes.all(c => c is '!'..='~')
+
+// The SHA-256 of a release's content.
+pub type Digest = Text where it.size == 64 and it.bytes.all(c => c is '0'..='9' | 'a'..='f')
+
+pub type WaitSeconds = Int where 1 <= it <= 30 * 24 * 60 * 60
+
+// Releases count from 1, in the order that they were queued.
+pub type ReleaseId = distinct Int
+
 fn is_name(text: Str) -> Bool {
   1 <= text.size <= 64 and text.bytes.all(c => c is 'a'..='z' | '0'..='9' | '-' | '_' | '.')
 }

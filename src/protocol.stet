@@ -1,35 +1,81 @@
 // Parses a line into a request. README.md lists the commands.
 import ./kiosks { Profile }
-import ./names { Name }
+import ./names { Digest, Location, Name, ReleaseId, WaitSeconds }
 import ./rejection { Rejection }
+import ./releases { Audience, Release, Selection }
 
 pub type Request = sign_in(SignIn) | query(Query) | command(Command)
 
 pub type SignIn = staff(token: Text) | kiosk(name: Name, token: Text)
 
-pub type Query = kiosks(after: Name?)
+pub type Query = kiosks(after: Name?) | waiting(after: Name?) | releases(after: ReleaseId?)
 
-pub type Command = add(kiosk: Name, profile: Profile) | new_token(kiosk: Name)
+pub type Command = add(kiosk: Name, profile: Profile) | new_token(kiosk: Name) | queue(Release)
 
 pub fn parse(line: [u8]) -> Request {
   text = line.utf8() else fail Rejection.unknown
-  match text.words().list()[..] {
+  words = text.words().list()
+  match words[..] {
     ["STAFF", token] => :sign_in(:staff(token))
     ["KIOSK", name, token] => :sign_in(:kiosk(parse_name(name), token))
     ["ADD", kiosk, model, language, room] =>
       :command(:add(parse_name(kiosk), parse_profile(model, language, room)))
     ["TOKEN", kiosk] => :command(:new_token(parse_name(kiosk)))
+    ["RELEASE", name, location, digest, wait, ..] => :command(:queue(Release {
+      name: parse_name(name),
+      location: Location.of(location) else fail Rejection.bad,
+      digest: Digest.of(digest.lower_ascii()) else fail Rejection.bad,
+      wait: WaitSeconds.of(parse_number(wait)) else fail Rejection.bad,
+      audience: parse_audience(words[5..]),
+    }))
     ["KIOSKS"] => :query(:kiosks(none))
     ["KIOSKS", after] => :query(:kiosks(parse_name(after)))
+    ["WAITING"] => :query(:waiting(none))
+    ["WAITING", after] => :query(:waiting(parse_name(after)))
+    ["RELEASES"] => :query(:releases(none))
+    ["RELEASES", after] => :query(:releases(parse_id(after)))
     [word, ..] if is_command(word) => fail Rejection.args
     else => fail Rejection.unknown
   }
 }
 
-fn is_command(word: Str) -> Bool { word is "STAFF" | "KIOSK" | "ADD" | "TOKEN" | "KIOSKS" }
+fn is_command(word: Str) -> Bool {
+  word is "STAFF" | "KIOSK" | "ADD" | "TOKEN" | "RELEASE" | "KIOSKS" | "WAITING" | "RELEASES"
+}
 
 fn parse_name(word: Str) -> Name { Name.of(word) else fail Rejection.bad }
 
 fn parse_profile(model: Str, language: Str, room: Str) -> Profile {
   Profile { model: parse_name(model), language: parse_name(language), room: parse_name(room) }
+}
+
+fn parse_number(word: Str) -> Int { word.parse_digits(10) else fail Rejection.bad }
+
+fn parse_id(word: Str) -> ReleaseId {
+  number = parse_number(word)
+  if number < 1 { fail Rejection.bad }
+  ReleaseId(number)
+}
+
+// Each word is like "models=touch,wall", and each kind may be given once.
+fn parse_audience(words: [Str]) -> Audience {
+  var audience = Audience {}
+  for word in words {
+    (kind, list) = word.cut('=')
+    selection = parse_selection(list else fail Rejection.bad)
+    match kind {
+      "models" if audience.models is :any_name => audience.models = selection
+      "languages" if audience.languages is :any_name => audience.languages = selection
+      "rooms" if audience.rooms is :any_name => audience.rooms = selection
+      else => fail Rejection.bad
+    }
+  }
+
+  audience
+}
+
+fn parse_selection(list: Str) -> Selection {
+  var names = Set<Name>()
+  for name in list.split(',') { names.add(parse_name(name)) }
+  :only(names)
 }

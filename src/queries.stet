@@ -1,7 +1,8 @@
 // The staff's commands that only read.
 import ./kiosks { Kiosk, Profile }
-import ./names { Name }
+import ./names { Name, ReleaseId }
 import ./protocol { Query }
+import ./releases { Release, Selection }
 import ./state { State }
 
 const page_size = 100
@@ -12,6 +13,11 @@ pub fn run(state: State, query: Query) -> Text {
     :kiosks(after) => {
       page = state.kiosks.all().after(after else "").limit(page_size)
       listing(page.map(row => kiosk_line(row.key(), row.value())))
+    }
+    :waiting(after) => listing(waiting_lines(state, after))
+    :releases(after) => {
+      page = state.releases.all().after(after else ReleaseId(0)).limit(page_size)
+      listing(page.map(row => release_line(row.key(), row.value())))
     }
   }
 }
@@ -25,4 +31,34 @@ fn listing(lines: [Text]) -> Text {
 fn kiosk_line(name: Name, kiosk: Kiosk) -> Text {
   Profile { model, language, room } = kiosk.profile
   "{name} {model} {language} {room}"
+}
+
+fn waiting_lines(state: State, after: Name?) -> List<Text> {
+  var lines = List<Text>()
+  id = state.head_of_queue() else return lines
+  for row in state.kiosks.all().after(after else "") {
+    if lines.size == page_size { break }
+    if row.value().is_member_of(id) { lines.push(kiosk_line(row.key(), row.value())) }
+  }
+
+  lines
+}
+
+fn release_line(id: ReleaseId, release: Release) -> Text {
+  status = match release.status {
+    :queued => "queued"
+    :rolling(wave) => "rolling wave={wave}"
+  }
+
+  "{id} {release.name} {release.location} {release.digest} {release.wait} {status}"
+    + selection_field("models", release.audience.models)
+    + selection_field("languages", release.audience.languages)
+    + selection_field("rooms", release.audience.rooms)
+}
+
+fn selection_field(kind: Str, selection: Selection) -> Text {
+  match selection {
+    :any_name => ""
+    :only(names) => " {kind}={names.keys().sorted().join(",")}"
+  }
 }

@@ -2,12 +2,27 @@
 import server/saved_state
 import server/store
 import ./kiosks { Kiosk }
-import ./names { Name }
+import ./names { Name, ReleaseId }
 import ./rejection { Rejection }
+import ./releases { Release, Status }
 
 pub const max_kiosks = 5_000
+pub const max_releases = 100_000
 
-pub data State { kiosks: store.Table<Name, Kiosk> = store.Table(max_rows: max_kiosks) }
+pub data ReleaseIndexes { name: store.Index<Name>, queue: store.Index<ReleaseId> }
+
+pub ReleaseIndexes is store.Indexes<ReleaseId, Release> {
+  fn add_keys(edit self, id: ReleaseId, release: Release) {
+    @name.add_unique(release.name)
+    @queue.add(id)
+  }
+}
+
+pub data State {
+  kiosks: store.Table<Name, Kiosk> = store.Table(max_rows: max_kiosks),
+  releases: store.Table<ReleaseId, Release, store.InMemory, ReleaseIndexes> =
+    store.Table(max_rows: max_releases),
+}
 
 pub State is store.Tables
 
@@ -19,3 +34,22 @@ pub State is saved_state.Stored {
 }
 
 pub fn State.kiosk(self, name: Name) -> Kiosk { @kiosks.get(name) else fail Rejection.missing }
+
+// This is for a name that's known to be in the fleet.
+pub fn State.edit_kiosk(edit self, name: Name, make_edit: fn(edit Kiosk)) {
+  if not @kiosks.update(name, kiosk => make_edit(edit kiosk)) { panic("the kiosk is in the fleet") }
+}
+
+// This is for an id that was read from the State.
+pub fn State.release(self, id: ReleaseId) -> Release {
+  @releases.get(id) else panic("a release is never removed")
+}
+
+pub fn State.set_status(edit self, id: ReleaseId, status: Status) {
+  @releases.put(id, Release { ..@release(id), status })
+}
+
+// The release that's rolling out, or else the next one to.
+pub fn State.head_of_queue(self) -> ReleaseId? {
+  @releases.all_by(it => it.queue).limit(1).keys().first()
+}

@@ -1,0 +1,50 @@
+// A museum for tests to send commands to. It handles them as talk.stet does, but with no network or
+// disk, and it fails the test if a change breaks one of the State's rules.
+import server/saved_state
+import ./commands
+import ./protocol
+import ./queries
+import ./rejection { Rejection }
+import ./state { State }
+
+pub const digest = "0123456789abcdef0123456789abcdef0123456789abcdef0123456789abcdef"
+
+pub data Museum { state: State = State {}, now: Moment = Moment.epoch() }
+
+// Each line is a kiosk's name, model, language and room.
+pub fn Museum.of(lines: [Str]) -> Museum {
+  var museum = Museum {}
+  for line in lines { expect museum.staff("ADD {line}").starts_with("OK") }
+  museum
+}
+
+pub fn Museum.staff(edit self, line: Str) -> Text {
+  request = protocol.parse(line) catch reason { return "ERR {reason.name}" }
+  match request {
+    :query(query) => queries.run(@state, query) catch reason { "ERR {reason.name}" }
+    :command(command) => @change(state => commands.run(edit state, command))
+    else => panic("{line} isn't for staff")
+  }
+}
+
+fn Museum.change(edit self, apply: fn(edit State) -> Text fails Rejection) -> Text {
+  var draft = copy @state, tx = saved_state.fake_tx("", @now)
+  reply = apply(edit draft) catch reason { return "ERR {reason.name}" }
+  saved_state.run_rules(@state, draft, edit tx)
+  expect tx.broken_rule?.text() is none
+  @state = draft
+  reply
+}
+
+// Queues a release with a waiting period of a minute.
+pub fn Museum.queue(edit self, name: Str, audience: Str = "") -> Text {
+  @staff("RELEASE {name} /{name} {digest} 60 {audience}")
+}
+
+// The first word of each line of a listing.
+pub fn Museum.names(edit self, query: Str) -> List<Text> {
+  @staff(query).lines()[1..].map(line => copy line.cut(' ').0)
+}
+
+// The kiosks that the queue is waiting for.
+pub fn Museum.waiting(edit self) -> Text { @names("WAITING").join(" ") }

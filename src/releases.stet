@@ -1,0 +1,33 @@
+// One content release: what it is, who it's for, and how far it has got.
+import ./kiosks { Profile }
+import ./names { Digest, Location, Name, WaitSeconds }
+
+pub type Selection = any_name | only(Set<Name>)
+
+pub data Audience {
+  models: Selection = :any_name,
+  languages: Selection = :any_name,
+  rooms: Selection = :any_name,
+}
+
+pub type Status = queued | rolling(wave: Int)
+
+pub data Release {
+  name: Name,
+  location: Location,
+  digest: Digest,
+  wait: WaitSeconds,  // How long each kiosk has to stay healthy.
+  audience: Audience,
+  status: Status = :queued,
+}
+
+fn Selection.has(self, name: Name) -> Bool {
+  match self {
+    :any_name => true
+    :only(names) => names.has(name)
+  }
+}
+
+pub fn Audience.includes(self, profile: Profile) -> Bool {
+  @models.has(profile.model) and @languages.has(profile.language) and @rooms.has(profile.room)
+}

@@ -1,0 +1,36 @@
+// Moves the queue along. Releases roll out one at a time, in the order that they were queued.
+import ./first_wave { Candidate }
+import ./kiosks { Placement }
+import ./names { Name, ReleaseId }
+import ./releases { Audience }
+import ./state { State }
+
+// Does whatever has become possible. Nothing here is driven by time alone, so there's no timer.
+pub fn advance(edit state: State) {
+  id = state.head_of_queue() else return
+  if state.release(id).status is not :queued { return }
+
+  // If the fleet has changed so that no wave is safe, the release waits for it to change again.
+  wave = plan_first_wave(state, id, state.release(id).audience) catch _ { return }
+  open_wave(edit state, id, 1, wave.keys())
+}
+
+pub fn plan_first_wave(state: State, id: ReleaseId, audience: Audience) -> Set<Name> {
+  first_wave.pick(candidates(state, id, audience))
+}
+
+fn candidates(state: State, id: ReleaseId, audience: Audience) -> List<Candidate> {
+  state.kiosks.all().to_list().map(((name, kiosk)) => Candidate {
+    name,
+    profile: kiosk.profile,
+    is_affected: audience.includes(kiosk.profile),
+    is_member: kiosk.is_member_of(id),
+  })
+}
+
+fn open_wave(edit state: State, id: ReleaseId, wave: Int, members: [Name]) {
+  state.set_status(id, :rolling(wave))
+  for name in members {
+    state.edit_kiosk(name, kiosk => { kiosk.placement = Placement { release: id, wave } })
+  }
+}
