@@ -10,14 +10,14 @@ import ./state { max_kiosks, max_releases, State }
 import ./tokens
 
 // Returns the reply.
-pub fn run(edit state: State, command: Command) -> Text {
+pub fn run(edit state: State, command: Command, now: Moment) -> Text {
   reply = match command {
     :add(name, profile) => "OK {add_kiosk(edit state, name, profile)}"
     :new_token(name) => "OK {replace_token(edit state, name)}"
-    :queue(release) => "OK {queue(edit state, release)}"
+    :queue(release) => "OK {queue(edit state, release, now)}"
   }
 
-  rollout.advance(edit state)
+  rollout.advance(edit state, now)
   reply
 }
 
@@ -38,13 +38,13 @@ fn replace_token(edit state: State, name: Name) -> Text {
   token
 }
 
-fn queue(edit state: State, release: Release) -> ReleaseId {
+fn queue(edit state: State, release: Release, now: Moment) -> ReleaseId {
   id = ReleaseId(state.releases.size() + 1)
   if state.releases.has_conflict(id, release) { fail Rejection.exists }
   if state.releases.size() >= max_releases { fail Rejection.full }
 
   // The wave is planned when the release's turn comes, but staff hear now if there wouldn't be one.
-  _ = rollout.plan_first_wave(state, id, release.audience)
+  _ = rollout.plan_first_wave(state, id, release.audience, now)
   state.releases.insert(id, release)
   id
 }

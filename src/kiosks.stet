@@ -1,15 +1,46 @@
 // What the server knows about one kiosk.
-import ./names { Name, ReleaseId }
+import ./names { Name, ReleaseId, WaitSeconds }
 import ./tokens { TokenHash }
+import ./trial { Streak }
+
+const quiet_after = 10m
 
 pub data Profile { model: Name, language: Name, room: Name }
 
 pub data Placement { release: ReleaseId, wave: Int }
 
+// How far a kiosk has got with the content that it was last given.
+pub type Stage = installing | running | trying(Streak)
+
 pub data Kiosk {
   profile: Profile,
   token: TokenHash,
+  last_call: Moment? = none,
   placement: Placement? = none,  // The latest wave that it was put in.
+  content: ReleaseId? = none,    // What it was last given. None is its factory content.
+  stage: Stage = :running,
+  good: List<ReleaseId> = [],  // The releases whose trials it has passed, the latest last.
 }
 
 pub fn Kiosk.is_member_of(self, id: ReleaseId) -> Bool { @placement?.release == id }
+
+pub fn Kiosk.has_passed(self, id: ReleaseId) -> Bool { @good.has(id) }
+
+// Whether a release's next wave has to wait for this kiosk.
+pub fn Kiosk.holds_up(self, id: ReleaseId) -> Bool { @is_member_of(id) and not @has_passed(id) }
+
+pub fn Kiosk.is_quiet(self, now: Moment) -> Bool {
+  not (@last_call is some(last_call) and now - last_call <= quiet_after)
+}
+
+// Counts a healthy report, and returns whether it completes the trial of the kiosk's content.
+pub fn Kiosk.extend_trial(edit self, now: Moment, wait: WaitSeconds) -> Bool {
+  streak = trial.extend(if @stage is :trying(earlier) { earlier } else { none }, now, wait)
+  @stage = :trying(streak)
+  streak.has_passed(wait)
+}
+
+pub fn Kiosk.record_pass(edit self, id: ReleaseId) {
+  @good.push(id)
+  @stage = :running
+}

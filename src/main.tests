@@ -43,9 +43,10 @@ test "the fleet survives a power failure" {
     start([])
     expect send("a", "KIOSK a {token}") == "OK"
     sign_in_staff("after")
+    unused = "factory running good=factory seen=never"
     expect send("after", "ADD a wall en hall") == "ERR exists"
-    expect send("after", "KIOSKS") == "OK 2\na touch en hall\nb touch fr hall"
-    expect send("after", "KIOSKS a") == "OK 1\nb touch fr hall"
+    expect send("after", "KIOSKS") == "OK 2\na touch en hall {unused}\nb touch fr hall {unused}"
+    expect send("after", "KIOSKS a") == "OK 1\nb touch fr hall {unused}"
   })
 }
 
@@ -56,6 +57,7 @@ test "a stranger gets nothing without the right token" {
     for request in [
       "KIOSKS",
       "TOKEN a",
+      "POLL",
       "ADD",
       "STAFF guess",
       "STAFF {token}",
@@ -78,10 +80,17 @@ test "a kiosk can't use the staff's commands, or become another kiosk" {
   })
 }
 
-test "a new token replaces the old one, and neither is saved" {
+test "staff can't report for a kiosk" {
+  with_server(() => { expect is_denied("staff", "HEALTHY 1") })
+}
+
+test "a new token replaces the old one even on an open connection, and neither is saved" {
   with_server(() => {
     first = token_from("ADD a touch en hall")
+    expect send("open", "KIOSK a {first}") == "OK"
+    expect send("open", "POLL") == "OK keep factory"
     second = token_from("TOKEN a")
+    expect is_denied("open", "POLL")
     expect is_denied("thief", "KIOSK a {first}")
     expect send("a", "KIOSK a {second}") == "OK"
     for token in [first, second] { expect scenarios.count_writes_containing(token) == 0 }

@@ -1,6 +1,7 @@
 // A museum for tests to send commands to. It handles them as talk.stet does, but with no network or
 // disk, and it fails the test if a change breaks one of the State's rules.
 import server/saved_state
+import ./calls
 import ./commands
 import ./protocol
 import ./queries
@@ -22,14 +23,19 @@ pub fn Museum.staff(edit self, line: Str) -> Text {
   request = protocol.parse(line) catch reason { return "ERR {reason.name}" }
   match request {
     :query(query) => queries.run(@state, query) catch reason { "ERR {reason.name}" }
-    :command(command) => @change(state => commands.run(edit state, command))
+    :command(command) => @change((state, now) => commands.run(edit state, command, now))
     else => panic("{line} isn't for staff")
   }
 }
 
-fn Museum.change(edit self, apply: fn(edit State) -> Text fails Rejection) -> Text {
+pub fn Museum.call(edit self, kiosk: Str, line: Str) -> Text {
+  :call(call) = protocol.parse(line) else panic("{line} isn't for a kiosk")
+  @change((state, now) => calls.run(edit state, kiosk, call, now))
+}
+
+fn Museum.change(edit self, apply: fn(edit State, Moment) -> Text fails Rejection) -> Text {
   var draft = copy @state, tx = saved_state.fake_tx("", @now)
-  reply = apply(edit draft) catch reason { return "ERR {reason.name}" }
+  reply = apply(edit draft, @now) catch reason { return "ERR {reason.name}" }
   saved_state.run_rules(@state, draft, edit tx)
   expect tx.broken_rule?.text() is none
   @state = draft
@@ -48,3 +54,26 @@ pub fn Museum.names(edit self, query: Str) -> List<Text> {
 
 // The kiosks that the queue is waiting for.
 pub fn Museum.waiting(edit self) -> Text { @names("WAITING").join(" ") }
+
+// Returns just the order's action and content, as in "install 2".
+pub fn Museum.poll(edit self, kiosk: Str) -> Text {
+  @call(kiosk, "POLL").words().list()[1..3].join(" ")
+}
+
+// The kiosk collects its order and confirms it. Returns the content.
+pub fn Museum.apply(edit self, kiosk: Str) -> Text {
+  content: Text = @poll(kiosk).words().list()[1]
+  expect @call(kiosk, "APPLIED {content}") == "OK"
+  content
+}
+
+// The reports are 15 seconds apart, so five of them pass a trial. Returns the last reply.
+pub fn Museum.report_healthy(edit self, kiosk: Str, content: Str, times: Int) -> Text {
+  var reply = ""
+  for _ in 0..times {
+    @now += 15s
+    reply = @call(kiosk, "HEALTHY {content}")
+  }
+
+  reply
+}

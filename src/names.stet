@@ -16,6 +16,13 @@ pub type WaitSeconds = Int where 1 <= it <= 30 * 24 * 60 * 60
 // Releases count from 1, in the order that they were queued.
 pub type ReleaseId = distinct Int
 
+// A kiosk that has no release runs the content that it came with.
+pub const factory = "factory"
+
+pub fn content_name(content: ReleaseId?) -> Text {
+  if content is some(id) { "{id}" } else { factory }
+}
+
 fn is_name(text: Str) -> Bool {
   1 <= text.size <= 64 and text.bytes.all(c => c is 'a'..='z' | '0'..='9' | '-' | '_' | '.')
 }

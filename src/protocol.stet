@@ -1,16 +1,19 @@
 // Parses a line into a request. README.md lists the commands.
 import ./kiosks { Profile }
-import ./names { Digest, Location, Name, ReleaseId, WaitSeconds }
+import ./names { Digest, factory, Location, Name, ReleaseId, WaitSeconds }
 import ./rejection { Rejection }
 import ./releases { Audience, Release, Selection }
 
-pub type Request = sign_in(SignIn) | query(Query) | command(Command)
+pub type Request = sign_in(SignIn) | query(Query) | command(Command) | call(Call)
 
 pub type SignIn = staff(token: Text) | kiosk(name: Name, token: Text)
 
 pub type Query = kiosks(after: Name?) | waiting(after: Name?) | releases(after: ReleaseId?)
 
 pub type Command = add(kiosk: Name, profile: Profile) | new_token(kiosk: Name) | queue(Release)
+
+pub type Call = poll | report(report: Report, content: ReleaseId?)
+pub type Report = applied | healthy
 
 pub fn parse(line: [u8]) -> Request {
   text = line.utf8() else fail Rejection.unknown
@@ -34,6 +37,9 @@ pub fn parse(line: [u8]) -> Request {
     ["WAITING", after] => :query(:waiting(parse_name(after)))
     ["RELEASES"] => :query(:releases(none))
     ["RELEASES", after] => :query(:releases(parse_id(after)))
+    ["POLL"] => :call(:poll)
+    ["APPLIED", content] => :call(:report(:applied, parse_content(content)))
+    ["HEALTHY", content] => :call(:report(:healthy, parse_content(content)))
     [word, ..] if is_command(word) => fail Rejection.args
     else => fail Rejection.unknown
   }
@@ -41,6 +47,7 @@ pub fn parse(line: [u8]) -> Request {
 
 fn is_command(word: Str) -> Bool {
   word is "STAFF" | "KIOSK" | "ADD" | "TOKEN" | "RELEASE" | "KIOSKS" | "WAITING" | "RELEASES"
+    | "POLL" | "APPLIED" | "HEALTHY"
 }
 
 fn parse_name(word: Str) -> Name { Name.of(word) else fail Rejection.bad }
@@ -55,6 +62,10 @@ fn parse_id(word: Str) -> ReleaseId {
   number = parse_number(word)
   if number < 1 { fail Rejection.bad }
   ReleaseId(number)
+}
+
+fn parse_content(word: Str) -> ReleaseId? {
+  if word == factory { none } else { parse_id(word) }
 }
 
 // Each word is like "models=touch,wall", and each kind may be given once.

@@ -1,6 +1,6 @@
 // The staff's commands that only read.
 import ./kiosks { Kiosk, Profile }
-import ./names { Name, ReleaseId }
+import ./names { content_name, Name, ReleaseId }
 import ./protocol { Query }
 import ./releases { Release, Selection }
 import ./state { State }
@@ -30,7 +30,15 @@ fn listing(lines: [Text]) -> Text {
 
 fn kiosk_line(name: Name, kiosk: Kiosk) -> Text {
   Profile { model, language, room } = kiosk.profile
-  "{name} {model} {language} {room}"
+  stage = match kiosk.stage {
+    :installing => "installing"
+    :running => "running"
+    :trying(_) => "trying"
+  }
+
+  seen = if kiosk.last_call is some(moment) { "{moment}" } else { "never" }
+  "{name} {model} {language} {room} {content_name(kiosk.content)} {stage}"
+    + " good={content_name(kiosk.good.last())} seen={seen}"
 }
 
 fn waiting_lines(state: State, after: Name?) -> List<Text> {
@@ -38,7 +46,7 @@ fn waiting_lines(state: State, after: Name?) -> List<Text> {
   id = state.head_of_queue() else return lines
   for row in state.kiosks.all().after(after else "") {
     if lines.size == page_size { break }
-    if row.value().is_member_of(id) { lines.push(kiosk_line(row.key(), row.value())) }
+    if row.value().holds_up(id) { lines.push(kiosk_line(row.key(), row.value())) }
   }
 
   lines

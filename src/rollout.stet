@@ -6,25 +6,26 @@ import ./releases { Audience }
 import ./state { State }
 
 // Does whatever has become possible. Nothing here is driven by time alone, so there's no timer.
-pub fn advance(edit state: State) {
+pub fn advance(edit state: State, now: Moment) {
   id = state.head_of_queue() else return
   if state.release(id).status is not :queued { return }
 
   // If the fleet has changed so that no wave is safe, the release waits for it to change again.
-  wave = plan_first_wave(state, id, state.release(id).audience) catch _ { return }
+  wave = plan_first_wave(state, id, state.release(id).audience, now) catch _ { return }
   open_wave(edit state, id, 1, wave.keys())
 }
 
-pub fn plan_first_wave(state: State, id: ReleaseId, audience: Audience) -> Set<Name> {
-  first_wave.pick(candidates(state, id, audience))
+pub fn plan_first_wave(state: State, id: ReleaseId, audience: Audience, now: Moment) -> Set<Name> {
+  first_wave.pick(candidates(state, id, audience, now))
 }
 
-fn candidates(state: State, id: ReleaseId, audience: Audience) -> List<Candidate> {
+fn candidates(state: State, id: ReleaseId, audience: Audience, now: Moment) -> List<Candidate> {
   state.kiosks.all().to_list().map(((name, kiosk)) => Candidate {
     name,
     profile: kiosk.profile,
     is_affected: audience.includes(kiosk.profile),
     is_member: kiosk.is_member_of(id),
+    is_quiet: kiosk.is_quiet(now),
   })
 }
 

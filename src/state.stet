@@ -30,7 +30,15 @@ pub const database = saved_state.Database<State>.new()
 
 pub State is saved_state.Stored {
   // This runs after every change, and nothing is saved if a rule is broken.
-  fn rules(_before: State, _after: State, edit _tx: saved_state.Tx) {}
+  fn rules(before: State, after: State, edit tx: saved_state.Tx) {
+    gives_what_it_may = after.kiosks.all_changes(before.kiosks, (_, was, now) => {
+      kiosk = now else return true
+      id = kiosk.content else return true
+      was?.content == id or after.may_run(kiosk, id)
+    })
+
+    tx.guard_rule("a kiosk is only given a release that it may run", gives_what_it_may)
+  }
 }
 
 pub fn State.kiosk(self, name: Name) -> Kiosk { @kiosks.get(name) else fail Rejection.missing }
@@ -52,4 +60,12 @@ pub fn State.set_status(edit self, id: ReleaseId, status: Status) {
 // The release that's rolling out, or else the next one to.
 pub fn State.head_of_queue(self) -> ReleaseId? {
   @releases.all_by(it => it.queue).limit(1).keys().first()
+}
+
+// Whether a release may be given to a kiosk.
+pub fn State.may_run(self, kiosk: Kiosk, id: ReleaseId) -> Bool {
+  match @release(id).status {
+    :queued => false
+    :rolling(_) => kiosk.is_member_of(id)
+  }
 }

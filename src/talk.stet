@@ -5,6 +5,7 @@ import net
 import server/config
 import server/listener
 import server/rules
+import ./calls
 import ./commands
 import ./protocol
 import ./queries
@@ -60,7 +61,11 @@ fn respond(
     }
     (some(:staff), :query(query)) => queries.run(database.state(), query)
     (some(:staff), :command(command)) =>
-      database.change(rules.no_caller(), (state, _) => commands.run(edit state, command))
+      database.change(rules.no_caller(), (state, tx) => commands.run(edit state, command, tx.now))
+    (some(:kiosk(pass)), :call(call)) => database.change(rules.no_caller(), (state, tx) => {
+      name = pass.verify(state)
+      calls.run(edit state, name, call, tx.now)
+    })
     else => fail Rejection.denied
   }
 }
