@@ -3,6 +3,7 @@ import ./names { content_name, Name, ReleaseId }
 import ./orders { Order }
 import ./protocol { Call }
 import ./rejection { Rejection }
+import ./rollout
 import ./state { State }
 
 // Returns the reply.
@@ -59,5 +60,7 @@ fn count_healthy(edit state: State, name: Name, now: Moment) -> Text {
   has_passed = kiosk.extend_trial(now, state.release(id).wait)
   if has_passed { kiosk.record_pass(id) }
   state.kiosks.put(name, kiosk)
-  if has_passed { "OK passed" } else { "OK trying" }
+  if not has_passed { return "OK trying" }
+  if kiosk.is_member_of(id) { rollout.advance(edit state, now) }
+  "OK passed"
 }

@@ -77,3 +77,22 @@ pub fn Museum.report_healthy(edit self, kiosk: Str, content: Str, times: Int) ->
 
   reply
 }
+
+// The kiosk takes its order, and passes the trial.
+pub fn Museum.pass(edit self, kiosk: Str) {
+  content = @apply(kiosk)
+  expect @report_healthy(kiosk, content, times: 5) == "OK passed"
+}
+
+// Has each kiosk that the queue is waiting for pass, and returns their names.
+pub fn Museum.pass_wave(edit self) -> Text {
+  wave = @names("WAITING")
+  for kiosk in wave { @pass(kiosk) }
+  wave.join(" ")
+}
+
+// Queues a release, and takes it through all of its waves.
+pub fn Museum.roll_out(edit self, name: Str, audience: Str = "") {
+  expect @queue(name, audience).starts_with("OK")
+  while @pass_wave() != "" {}
+}

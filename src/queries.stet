@@ -56,6 +56,7 @@ fn release_line(id: ReleaseId, release: Release) -> Text {
   status = match release.status {
     :queued => "queued"
     :rolling(wave) => "rolling wave={wave}"
+    :live => "live"
   }
 
   "{id} {release.name} {release.location} {release.digest} {release.wait} {status}"

@@ -10,7 +10,7 @@ pub data Audience {
   rooms: Selection = :any_name,
 }
 
-pub type Status = queued | rolling(wave: Int)
+pub type Status = queued | rolling(wave: Int) | live
 
 pub data Release {
   name: Name,
@@ -30,4 +30,11 @@ fn Selection.has(self, name: Name) -> Bool {
 
 pub fn Audience.includes(self, profile: Profile) -> Bool {
   @models.has(profile.model) and @languages.has(profile.language) and @rooms.has(profile.room)
+}
+
+// Keeps only the models and languages that have been tried, so that a new kind of kiosk doesn't get
+// the release with no first wave.
+pub fn Audience.narrow_to(edit self, tried: [Profile]) {
+  @models = :only(Set.of(tried.map(profile => profile.model)))
+  @languages = :only(Set.of(tried.map(profile => profile.language)))
 }

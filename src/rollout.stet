@@ -1,6 +1,7 @@
 // Moves the queue along. Releases roll out one at a time, in the order that they were queued.
 import ./first_wave { Candidate }
 import ./kiosks { Placement }
+import ./later_waves
 import ./names { Name, ReleaseId }
 import ./releases { Audience }
 import ./state { State }
@@ -8,11 +9,39 @@ import ./state { State }
 // Does whatever has become possible. Nothing here is driven by time alone, so there's no timer.
 pub fn advance(edit state: State, now: Moment) {
   id = state.head_of_queue() else return
-  if state.release(id).status is not :queued { return }
+  if state.release(id).status is :rolling(wave) {
+    if state.is_waiting_for_trials(id) { return }
+    widen(edit state, id, wave, now)
+  }
+
+  start_next(edit state, now)
+}
+
+fn start_next(edit state: State, now: Moment) {
+  id = state.head_of_queue() else return
+  release = state.release(id)
+  if release.status is not :queued { return }
 
   // If the fleet has changed so that no wave is safe, the release waits for it to change again.
-  wave = plan_first_wave(state, id, state.release(id).audience, now) catch _ { return }
+  wave = plan_first_wave(state, id, release.audience, now) catch _ { return }
   open_wave(edit state, id, 1, wave.keys())
+}
+
+// Follows a wave that has passed with the next one, or finishes the rollout.
+fn widen(edit state: State, id: ReleaseId, wave: Int, now: Moment) {
+  passed = state.kiosks.all().values().filter(kiosk => kiosk.has_passed(id))
+  var release = state.release(id)
+  if wave == 1 {
+    release.audience.narrow_to(passed.map(kiosk => kiosk.profile))
+    state.releases.put(id, release)
+  }
+
+  members = later_waves.pick(candidates(state, id, release.audience, now), passed.size)
+  if members.is_empty() {
+    state.set_status(id, :live)
+  } else {
+    open_wave(edit state, id, wave + 1, members)
+  }
 }
 
 pub fn plan_first_wave(state: State, id: ReleaseId, audience: Audience, now: Moment) -> Set<Name> {

@@ -12,3 +12,52 @@ test "a release starts with a first wave of its audience, and the next waits its
   ]
   expect museum.names("RELEASES 1") == ["2"]
 }
+
+test "waves widen, rooms take turns, and each room's last kiosk goes last" {
+  var museum = Museum {}
+  for room in ["a", "b", "c"] {
+    for i in 1..=4 { _ = museum.staff("ADD {room}{i} touch en {room}") }
+  }
+
+  _ = museum.queue("spring")
+  for wave in ["a1", "b1 c1", "a2 a3 b2 b3 c2 c3", "a4 b4 c4", ""] {
+    expect museum.pass_wave() == wave
+  }
+
+  expect museum.staff("RELEASES")
+    == "OK 1\n1 spring /spring {digest} 60 live models=touch languages=en"
+}
+
+test "one silent kiosk holds the wave for ever, however far it got" {
+  var museum = Museum.of(["a touch en hall", "b wall en hall", "c touch en hall"])
+  _ = museum.queue("spring")
+  steps: List<Text> = ["POLL", "APPLIED 1", "HEALTHY 1"]
+  for step in steps[..each(0..=3)] { expect museum.call("b", step).starts_with("OK") }
+
+  museum.now += 1_000 * 24h
+  museum.pass("a")
+  expect museum.waiting() == "b"
+  expect museum.poll("c") == "keep factory"
+}
+
+test "the next release starts when the last wave passes" {
+  var museum = Museum.of(["a touch en hall", "b touch en hall"])
+  for name in ["spring", "summer"] { _ = museum.queue(name) }
+  expect museum.pass_wave() == "a"
+  expect museum.poll("a") == "keep 1"
+  expect museum.pass_wave() == "b"
+  expect museum.poll("a") == "install 2"
+  expect museum.poll("b") == "keep 1"
+}
+
+test "a new kiosk catches up with the newest release that was tried on its model and language" {
+  var museum = Museum.of(["a touch en hall", "b touch en hall"])
+  for name in ["spring", "summer"] { museum.roll_out(name) }
+  for line in ["c touch en loft", "d wall en loft", "e touch fr loft"] {
+    _ = museum.staff("ADD {line}")
+  }
+
+  expect museum.poll("c") == "install 2"
+  expect museum.poll("d") == "keep factory"
+  expect museum.poll("e") == "keep factory"
+}

@@ -14,7 +14,7 @@ pub data ReleaseIndexes { name: store.Index<Name>, queue: store.Index<ReleaseId>
 pub ReleaseIndexes is store.Indexes<ReleaseId, Release> {
   fn add_keys(edit self, id: ReleaseId, release: Release) {
     @name.add_unique(release.name)
-    @queue.add(id)
+    if release.status is :queued | :rolling(_) { @queue.add(id) }
   }
 }
 
@@ -38,7 +38,29 @@ pub State is saved_state.Stored {
     })
 
     tx.guard_rule("a kiosk is only given a release that it may run", gives_what_it_may)
+
+    waits_for_trials = after.releases.all_changes(before.releases, (id, was, now) => {
+      match (was?.status, now?.status) {
+        (some(:rolling(wave)), some(:rolling(next))) =>
+          next == wave or has_waited(before, after, id)
+        (some(:rolling(_)), some(:live)) => has_waited(before, after, id)
+        (some(:live), some(:live)) => true
+        (_, some(:live)) => false
+        (_, some(:rolling(wave))) => wave == 1
+        else => true
+      }
+    })
+
+    tx.guard_rule("a release only spreads once its waves have passed", waits_for_trials)
   }
+}
+
+// Whether the kiosks that were in a release's waves before a change have all passed after it.
+fn has_waited(before: State, after: State, id: ReleaseId) -> Bool {
+  before.kiosks.all().all(row => {
+    not row.value().is_member_of(id)
+      or (after.kiosks.get(row.key()) is some(kiosk) and kiosk.has_passed(id))
+  })
 }
 
 pub fn State.kiosk(self, name: Name) -> Kiosk { @kiosks.get(name) else fail Rejection.missing }
@@ -64,8 +86,14 @@ pub fn State.head_of_queue(self) -> ReleaseId? {
 
 // Whether a release may be given to a kiosk.
 pub fn State.may_run(self, kiosk: Kiosk, id: ReleaseId) -> Bool {
-  match @release(id).status {
+  release = @release(id)
+  match release.status {
     :queued => false
     :rolling(_) => kiosk.is_member_of(id)
+    :live => release.audience.includes(kiosk.profile)
   }
+}
+
+pub fn State.is_waiting_for_trials(self, id: ReleaseId) -> Bool {
+  @kiosks.all().any(row => row.value().holds_up(id))
 }
