@@ -1,4 +1,5 @@
 // What kiosks send. Like a staff command, each call edits a draft of the State.
+import ./kiosks { Stage }
 import ./names { content_name, Name, ReleaseId }
 import ./orders { Order }
 import ./protocol { Call }
@@ -18,8 +19,9 @@ pub fn run(edit state: State, name: Name, call: Call, now: Moment) -> Text {
       // A late report about earlier content mustn't be taken for news of the current one.
       if content != state.kiosk(name).content { fail Rejection.stale }
       match report {
-        :applied => confirm(edit state, name)
+        :applied => confirm(edit state, name, now)
         :healthy => count_healthy(edit state, name, now)
+        :failed => count_failure(edit state, name)
       }
     }
   }
@@ -28,13 +30,16 @@ pub fn run(edit state: State, name: Name, call: Call, now: Moment) -> Text {
 // The kiosk counts as updated from here on, since it may apply the order and never be heard from.
 fn collect(edit state: State, name: Name) -> Order {
   order = orders.next_order(state, state.kiosk(name))
-  match order.action {
-    :keep => {}
-    :install => state.edit_kiosk(name, kiosk => {
-      kiosk.content = order.content
-      kiosk.stage = :installing
-    })
+  stage: Stage = match order.action {
+    :keep => return order
+    :install => :installing
+    :revert => :reverting
   }
+
+  state.edit_kiosk(name, kiosk => {
+    kiosk.content = order.content
+    kiosk.stage = stage
+  })
 
   order
 }
@@ -46,21 +51,43 @@ fn describe(state: State, content: ReleaseId?) -> Text {
 }
 
 // If the kiosk had to apply its content again, any trial starts over.
-fn confirm(edit state: State, name: Name) -> Text {
-  state.edit_kiosk(name, kiosk => { kiosk.stage = :running })
+fn confirm(edit state: State, name: Name, now: Moment) -> Text {
+  var kiosk = state.kiosk(name)
+  if state.has_bad_content(kiosk) { fail Rejection.stale }
+  was_reverting = kiosk.stage is :reverting
+  kiosk.stage = :running
+  state.kiosks.put(name, kiosk)
+  if was_reverting { rollout.advance(edit state, now) }
   "OK"
 }
 
 fn count_healthy(edit state: State, name: Name, now: Moment) -> Text {
   var kiosk = state.kiosk(name)
-  if kiosk.stage is :installing { fail Rejection.unapplied }
+  if state.has_bad_content(kiosk) { fail Rejection.stale }
+  if kiosk.stage is :installing | :reverting { fail Rejection.unapplied }
   id = kiosk.content else return "OK passed"
   if kiosk.has_passed(id) { return "OK passed" }
 
   has_passed = kiosk.extend_trial(now, state.release(id).wait)
-  if has_passed { kiosk.record_pass(id) }
+  if has_passed { kiosk.record_pass(id, state.good_releases(kiosk)) }
   state.kiosks.put(name, kiosk)
   if not has_passed { return "OK trying" }
   if kiosk.is_member_of(id) { rollout.advance(edit state, now) }
   "OK passed"
+}
+
+// A live release has passed everywhere else, so its failure only sends this kiosk back.
+fn count_failure(edit state: State, name: Name) -> Text {
+  var kiosk = state.kiosk(name)
+  kiosk.record_failure()
+  if kiosk.content is some(id) {
+    if state.release(id).status is :live {
+      kiosk.failed_through = max(kiosk.failed_through, id)
+    } else {
+      rollout.withdraw(edit state, id, failed_on: name)
+    }
+  }
+
+  state.kiosks.put(name, kiosk)
+  "OK"
 }

@@ -15,6 +15,11 @@ pub fn run(edit state: State, command: Command, now: Moment) -> Text {
     :add(name, profile) => "OK {add_kiosk(edit state, name, profile)}"
     :new_token(name) => "OK {replace_token(edit state, name)}"
     :queue(release) => "OK {queue(edit state, release, now)}"
+    :withdraw(id) => {
+      if not state.releases.has(id) { fail Rejection.missing }
+      rollout.withdraw(edit state, id, failed_on: none)
+      "OK"
+    }
   }
 
   rollout.advance(edit state, now)

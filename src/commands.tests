@@ -23,6 +23,7 @@ test "a rejected request is told why, and changes nothing" {
     ("RELEASE r /r {digest} 60 models=wall rooms=loft", "nobody"),
     ("RELEASE r /r {digest} 60 rooms=hall", "no_safe_wave"),
     ("RELEASE first /r {digest} 60", "exists"),
+    ("WITHDRAW 2", "missing"),
     ("RELEASES 0", "bad"),
   ] {
     expect museum.staff(line) == "ERR {rejection}"

@@ -5,12 +5,15 @@ import ./trial { Streak }
 
 const quiet_after = 10m
 
+// Every call saves the whole kiosk, so it remembers only this many releases to go back to.
+const max_good_releases = 64
+
 pub data Profile { model: Name, language: Name, room: Name }
 
 pub data Placement { release: ReleaseId, wave: Int }
 
 // How far a kiosk has got with the content that it was last given.
-pub type Stage = installing | running | trying(Streak)
+pub type Stage = installing | reverting | running | trying(Streak) | failed
 
 pub data Kiosk {
   profile: Profile,
@@ -20,6 +23,7 @@ pub data Kiosk {
   content: ReleaseId? = none,    // What it was last given. None is its factory content.
   stage: Stage = :running,
   good: List<ReleaseId> = [],  // The releases whose trials it has passed, the latest last.
+  failed_through: ReleaseId = ReleaseId(0),  // The newest live release that failed on it.
 }
 
 pub fn Kiosk.is_member_of(self, id: ReleaseId) -> Bool { @placement?.release == id }
@@ -40,7 +44,16 @@ pub fn Kiosk.extend_trial(edit self, now: Moment, wait: WaitSeconds) -> Bool {
   streak.has_passed(wait)
 }
 
-pub fn Kiosk.record_pass(edit self, id: ReleaseId) {
+// Releases that it can't go back to are dropped first, so that they don't crowd out one that it
+// can.
+pub fn Kiosk.record_pass(edit self, id: ReleaseId, still_good: [ReleaseId]) {
+  @good = copy still_good.last_items(max_good_releases - 1)
   @good.push(id)
   @stage = :running
+}
+
+pub fn Kiosk.record_failure(edit self) {
+  content = @content
+  @good.retain(id => id != content)
+  @stage = :failed
 }

@@ -10,10 +10,14 @@ pub type SignIn = staff(token: Text) | kiosk(name: Name, token: Text)
 
 pub type Query = kiosks(after: Name?) | waiting(after: Name?) | releases(after: ReleaseId?)
 
-pub type Command = add(kiosk: Name, profile: Profile) | new_token(kiosk: Name) | queue(Release)
+pub type Command =
+  | add(kiosk: Name, profile: Profile)
+  | new_token(kiosk: Name)
+  | queue(Release)
+  | withdraw(ReleaseId)
 
 pub type Call = poll | report(report: Report, content: ReleaseId?)
-pub type Report = applied | healthy
+pub type Report = applied | healthy | failed
 
 pub fn parse(line: [u8]) -> Request {
   text = line.utf8() else fail Rejection.unknown
@@ -31,6 +35,7 @@ pub fn parse(line: [u8]) -> Request {
       wait: WaitSeconds.of(parse_number(wait)) else fail Rejection.bad,
       audience: parse_audience(words[5..]),
     }))
+    ["WITHDRAW", id] => :command(:withdraw(parse_id(id)))
     ["KIOSKS"] => :query(:kiosks(none))
     ["KIOSKS", after] => :query(:kiosks(parse_name(after)))
     ["WAITING"] => :query(:waiting(none))
@@ -40,6 +45,7 @@ pub fn parse(line: [u8]) -> Request {
     ["POLL"] => :call(:poll)
     ["APPLIED", content] => :call(:report(:applied, parse_content(content)))
     ["HEALTHY", content] => :call(:report(:healthy, parse_content(content)))
+    ["FAILED", content] => :call(:report(:failed, parse_content(content)))
     [word, ..] if is_command(word) => fail Rejection.args
     else => fail Rejection.unknown
   }
@@ -47,7 +53,7 @@ pub fn parse(line: [u8]) -> Request {
 
 fn is_command(word: Str) -> Bool {
   word is "STAFF" | "KIOSK" | "ADD" | "TOKEN" | "RELEASE" | "KIOSKS" | "WAITING" | "RELEASES"
-    | "POLL" | "APPLIED" | "HEALTHY"
+    | "POLL" | "APPLIED" | "HEALTHY" | "FAILED" | "WITHDRAW"
 }
 
 fn parse_name(word: Str) -> Name { Name.of(word) else fail Rejection.bad }

@@ -12,7 +12,7 @@ pub fn run(state: State, query: Query) -> Text {
   match query {
     :kiosks(after) => {
       page = state.kiosks.all().after(after else "").limit(page_size)
-      listing(page.map(row => kiosk_line(row.key(), row.value())))
+      listing(page.map(row => kiosk_line(state, row.key(), row.value())))
     }
     :waiting(after) => listing(waiting_lines(state, after))
     :releases(after) => {
@@ -28,25 +28,30 @@ fn listing(lines: [Text]) -> Text {
   reply
 }
 
-fn kiosk_line(name: Name, kiosk: Kiosk) -> Text {
+fn kiosk_line(state: State, name: Name, kiosk: Kiosk) -> Text {
   Profile { model, language, room } = kiosk.profile
   stage = match kiosk.stage {
+    :failed => "failed"
+    _ if state.has_bad_content(kiosk) => "recalled"
     :installing => "installing"
+    :reverting => "reverting"
     :running => "running"
     :trying(_) => "trying"
   }
 
   seen = if kiosk.last_call is some(moment) { "{moment}" } else { "never" }
   "{name} {model} {language} {room} {content_name(kiosk.content)} {stage}"
-    + " good={content_name(kiosk.good.last())} seen={seen}"
+    + " good={content_name(state.good_releases(kiosk).last())} seen={seen}"
 }
 
 fn waiting_lines(state: State, after: Name?) -> List<Text> {
   var lines = List<Text>()
-  id = state.head_of_queue() else return lines
+  rolling = state.rolling()
   for row in state.kiosks.all().after(after else "") {
     if lines.size == page_size { break }
-    if row.value().holds_up(id) { lines.push(kiosk_line(row.key(), row.value())) }
+    if state.is_waiting_for(row.value(), rolling) {
+      lines.push(kiosk_line(state, row.key(), row.value()))
+    }
   }
 
   lines
@@ -57,6 +62,8 @@ fn release_line(id: ReleaseId, release: Release) -> Text {
     :queued => "queued"
     :rolling(wave) => "rolling wave={wave}"
     :live => "live"
+    :withdrawn(none) => "withdrawn"
+    :withdrawn(some(kiosk)) => "withdrawn failed_on={kiosk}"
   }
 
   "{id} {release.name} {release.location} {release.digest} {release.wait} {status}"

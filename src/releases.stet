@@ -10,7 +10,11 @@ pub data Audience {
   rooms: Selection = :any_name,
 }
 
-pub type Status = queued | rolling(wave: Int) | live
+pub type Status =
+  | queued
+  | rolling(wave: Int)
+  | live
+  | withdrawn(failed_on: Name?)  // It names the kiosk, unless staff withdrew it.
 
 pub data Release {
   name: Name,

@@ -9,18 +9,23 @@ import ./state { State }
 // Does whatever has become possible. Nothing here is driven by time alone, so there's no timer.
 pub fn advance(edit state: State, now: Moment) {
   id = state.head_of_queue() else return
-  if state.release(id).status is :rolling(wave) {
-    if state.is_waiting_for_trials(id) { return }
+  if state.release(id).status is :rolling(wave) and not state.is_waiting() {
     widen(edit state, id, wave, now)
   }
 
   start_next(edit state, now)
 }
 
+// Every kiosk that was given the release is told to revert at its next call.
+pub fn withdraw(edit state: State, id: ReleaseId, failed_on: Name?) {
+  if state.release(id).status is :withdrawn(_) { return }
+  state.set_status(id, :withdrawn(failed_on))
+}
+
 fn start_next(edit state: State, now: Moment) {
   id = state.head_of_queue() else return
   release = state.release(id)
-  if release.status is not :queued { return }
+  if release.status is not :queued or state.is_waiting() { return }
 
   // If the fleet has changed so that no wave is safe, the release waits for it to change again.
   wave = plan_first_wave(state, id, release.audience, now) catch _ { return }

@@ -52,6 +52,18 @@ pub State is saved_state.Stored {
     })
 
     tx.guard_rule("a release only spreads once its waves have passed", waits_for_trials)
+
+    stays_withdrawn =
+      after.releases.all_old_rows(before.releases, release => release.status is not :withdrawn(_))
+    tx.guard_rule("a withdrawal is final", stays_withdrawn)
+
+    failure_halts = after.kiosks.all_changes(before.kiosks, (_, _, now) => {
+      kiosk = now else return true
+      id = kiosk.content else return true
+      kiosk.stage is not :failed or after.release(id).status is not :rolling(_)
+    })
+
+    tx.guard_rule("a release stops rolling out when it fails", failure_halts)
   }
 }
 
@@ -84,16 +96,43 @@ pub fn State.head_of_queue(self) -> ReleaseId? {
   @releases.all_by(it => it.queue).limit(1).keys().first()
 }
 
+pub fn State.rolling(self) -> ReleaseId? {
+  id = try @head_of_queue()
+  if @release(id).status is :rolling(_) { id } else { none }
+}
+
 // Whether a release may be given to a kiosk.
 pub fn State.may_run(self, kiosk: Kiosk, id: ReleaseId) -> Bool {
   release = @release(id)
   match release.status {
-    :queued => false
+    :queued | :withdrawn(_) => false
     :rolling(_) => kiosk.is_member_of(id)
     :live => release.audience.includes(kiosk.profile)
   }
 }
 
-pub fn State.is_waiting_for_trials(self, id: ReleaseId) -> Bool {
-  @kiosks.all().any(row => row.value().holds_up(id))
+// The releases that a kiosk could go back to, the latest last.
+pub fn State.good_releases(self, kiosk: Kiosk) -> List<ReleaseId> {
+  kiosk.good.filter(id => @may_run(kiosk, id))
+}
+
+// Whether what a kiosk was last given has failed on it, been withdrawn, or stopped suiting it.
+pub fn State.has_bad_content(self, kiosk: Kiosk) -> Bool {
+  kiosk.stage is :failed or (kiosk.content is some(id) and not @may_run(kiosk, id))
+}
+
+// This stays true until the kiosk confirms that it's back on earlier content.
+pub fn State.must_revert(self, kiosk: Kiosk) -> Bool {
+  kiosk.stage is :reverting or @has_bad_content(kiosk)
+}
+
+// Whether the queue can't move on until it hears from this kiosk. After a withdrawal, the next
+// release waits for the reverts, so that its first wave doesn't rely on spares that may be blank.
+pub fn State.is_waiting_for(self, kiosk: Kiosk, rolling: ReleaseId?) -> Bool {
+  if rolling is some(id) { kiosk.holds_up(id) } else { @must_revert(kiosk) }
+}
+
+pub fn State.is_waiting(self) -> Bool {
+  rolling = @rolling()
+  @kiosks.all().any(row => @is_waiting_for(row.value(), rolling))
 }

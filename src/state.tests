@@ -3,11 +3,14 @@ import ./museum { Museum }
 
 const spring = ReleaseId(1)
 const summer = ReleaseId(2)
+const fall = ReleaseId(3)
 
-// Returns whether the rules allow this edit, when `a` is spring's first wave and summer is queued.
+// Returns whether the rules allow this edit, when `a` is spring's first wave, summer is queued and
+// fall is withdrawn.
 fn is_allowed(make_edit: fn(edit State)) -> Bool {
   var museum = Museum.of(["a touch en hall", "b touch en hall"])
-  for name in ["spring", "summer"] { _ = museum.queue(name) }
+  for name in ["spring", "summer", "fall"] { _ = museum.queue(name) }
+  _ = museum.staff("WITHDRAW 3")
 
   var after = copy museum.state, tx = saved_state.fake_tx("", museum.now)
   make_edit(edit after)
@@ -32,5 +35,21 @@ test "a release can't spread before its wave has passed" {
   expect is_allowed(state => {
     state.edit_kiosk("a", kiosk => kiosk.good.push(spring))
     state.set_status(spring, status)
+  })
+}
+
+test "a withdrawn release can't be given out, or brought back" {
+  expect not is_allowed(state => {
+    state.set_status(spring, :withdrawn(none))
+    give(edit state, "a", spring)
+  })
+
+  expect not is_allowed(state => state.set_status(fall, :queued))
+}
+
+test "a release can't go on rolling after it fails" {
+  expect not is_allowed(state => {
+    give(edit state, "a", spring)
+    state.edit_kiosk("a", kiosk => kiosk.record_failure())
   })
 }
