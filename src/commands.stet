@@ -1,19 +1,22 @@
 // The staff's commands that write. Each one edits a draft of the State, which is discarded if the
 // command is rejected, so a command doesn't have to undo its earlier edits.
-import ./kiosks { Kiosk, Profile }
-import ./names { Name, ReleaseId }
+import ./fleet
+import ./names { ReleaseId }
 import ./protocol { Command }
 import ./rejection { Rejection }
 import ./releases { Release }
 import ./rollout
-import ./state { max_kiosks, max_releases, State }
-import ./tokens
+import ./state { max_releases, State }
 
 // Returns the reply.
 pub fn run(edit state: State, command: Command, now: Moment) -> Text {
   reply = match command {
-    :add(name, profile) => "OK {add_kiosk(edit state, name, profile)}"
-    :new_token(name) => "OK {replace_token(edit state, name)}"
+    :change_fleet(name, change) => {
+      outcome = fleet.change(edit state, name, change)
+      rollout.keep_first_wave_safe(edit state, now)
+      outcome
+    }
+    :new_token(name) => "OK {fleet.replace_token(edit state, name)}"
     :queue(release) => "OK {queue(edit state, release, now)}"
     :withdraw(id) => {
       if not state.releases.has(id) { fail Rejection.missing }
@@ -24,23 +27,6 @@ pub fn run(edit state: State, command: Command, now: Moment) -> Text {
 
   rollout.advance(edit state, now)
   reply
-}
-
-// Returns the kiosk's token.
-fn add_kiosk(edit state: State, name: Name, profile: Profile) -> Text {
-  if state.kiosks.has(name) { fail Rejection.exists }
-  if state.kiosks.size() >= max_kiosks { fail Rejection.full }
-  token = tokens.new_token()
-  state.kiosks.insert(name, Kiosk { profile, token: tokens.hash(token) })
-  token
-}
-
-fn replace_token(edit state: State, name: Name) -> Text {
-  var kiosk = state.kiosk(name)
-  token = tokens.new_token()
-  kiosk.token = tokens.hash(token)
-  state.kiosks.put(name, kiosk)
-  token
 }
 
 fn queue(edit state: State, release: Release, now: Moment) -> ReleaseId {

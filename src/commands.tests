@@ -11,6 +11,10 @@ test "a rejected request is told why, and changes nothing" {
     ("ADD d touch en Hall", "bad"),
     ("ADD {"d".repeat(65)} touch en hall", "bad"),
     ("ADD a touch en hall", "exists"),
+    ("DESCRIBE d touch en hall", "missing"),
+    ("RETIRE d", "missing"),
+    ("AWAY d", "missing"),
+    ("BACK d", "missing"),
     ("TOKEN d", "missing"),
     ("RELEASE r /r {digest}", "args"),
     ("RELEASE r /é {digest} 60", "bad"),

@@ -18,6 +18,7 @@ pub type Stage = installing | reverting | running | trying(Streak) | failed
 pub data Kiosk {
   profile: Profile,
   token: TokenHash,
+  is_away: Bool = false,  // Staff have said that it's out of service.
   last_call: Moment? = none,
   placement: Placement? = none,  // The latest wave that it was put in.
   content: ReleaseId? = none,    // What it was last given. None is its factory content.
@@ -31,7 +32,9 @@ pub fn Kiosk.is_member_of(self, id: ReleaseId) -> Bool { @placement?.release == 
 pub fn Kiosk.has_passed(self, id: ReleaseId) -> Bool { @good.has(id) }
 
 // Whether a release's next wave has to wait for this kiosk.
-pub fn Kiosk.holds_up(self, id: ReleaseId) -> Bool { @is_member_of(id) and not @has_passed(id) }
+pub fn Kiosk.holds_up(self, id: ReleaseId) -> Bool {
+  @is_member_of(id) and not @is_away and not @has_passed(id)
+}
 
 pub fn Kiosk.is_quiet(self, now: Moment) -> Bool {
   not (@last_call is some(last_call) and now - last_call <= quiet_after)

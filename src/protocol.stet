@@ -11,10 +11,12 @@ pub type SignIn = staff(token: Text) | kiosk(name: Name, token: Text)
 pub type Query = kiosks(after: Name?) | waiting(after: Name?) | releases(after: ReleaseId?)
 
 pub type Command =
-  | add(kiosk: Name, profile: Profile)
+  | change_fleet(kiosk: Name, change: FleetChange)
   | new_token(kiosk: Name)
   | queue(Release)
   | withdraw(ReleaseId)
+
+pub type FleetChange = add(Profile) | describe(Profile) | retire | away | back
 
 pub type Call = poll | report(report: Report, content: ReleaseId?)
 pub type Report = applied | healthy | failed
@@ -26,7 +28,12 @@ pub fn parse(line: [u8]) -> Request {
     ["STAFF", token] => :sign_in(:staff(token))
     ["KIOSK", name, token] => :sign_in(:kiosk(parse_name(name), token))
     ["ADD", kiosk, model, language, room] =>
-      :command(:add(parse_name(kiosk), parse_profile(model, language, room)))
+      fleet_change(kiosk, :add(parse_profile(model, language, room)))
+    ["DESCRIBE", kiosk, model, language, room] =>
+      fleet_change(kiosk, :describe(parse_profile(model, language, room)))
+    ["RETIRE", kiosk] => fleet_change(kiosk, :retire)
+    ["AWAY", kiosk] => fleet_change(kiosk, :away)
+    ["BACK", kiosk] => fleet_change(kiosk, :back)
     ["TOKEN", kiosk] => :command(:new_token(parse_name(kiosk)))
     ["RELEASE", name, location, digest, wait, ..] => :command(:queue(Release {
       name: parse_name(name),
@@ -52,8 +59,12 @@ pub fn parse(line: [u8]) -> Request {
 }
 
 fn is_command(word: Str) -> Bool {
-  word is "STAFF" | "KIOSK" | "ADD" | "TOKEN" | "RELEASE" | "KIOSKS" | "WAITING" | "RELEASES"
-    | "POLL" | "APPLIED" | "HEALTHY" | "FAILED" | "WITHDRAW"
+  word is "STAFF" | "KIOSK" | "ADD" | "DESCRIBE" | "RETIRE" | "AWAY" | "BACK" | "TOKEN" | "RELEASE"
+    | "WITHDRAW" | "KIOSKS" | "WAITING" | "RELEASES" | "POLL" | "APPLIED" | "HEALTHY" | "FAILED"
+}
+
+fn fleet_change(kiosk: Str, change: FleetChange) -> Request {
+  :command(:change_fleet(parse_name(kiosk), change))
 }
 
 fn parse_name(word: Str) -> Name { Name.of(word) else fail Rejection.bad }

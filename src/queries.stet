@@ -42,6 +42,7 @@ fn kiosk_line(state: State, name: Name, kiosk: Kiosk) -> Text {
   seen = if kiosk.last_call is some(moment) { "{moment}" } else { "never" }
   "{name} {model} {language} {room} {content_name(kiosk.content)} {stage}"
     + " good={content_name(state.good_releases(kiosk).last())} seen={seen}"
+    + if kiosk.is_away { " away" } else { "" }
 }
 
 fn waiting_lines(state: State, after: Name?) -> List<Text> {

@@ -12,6 +12,7 @@ pub table Rejection | closes_connection: Bool {
   nobody            | false  // The release affects no kiosk.
   no_safe_wave      | false  // No first wave can cover everything and spare a kiosk in each room.
   gave_up           | false  // The search for a first wave took too long.
+  in_wave           | false  // The kiosk is in a wave of the release that's rolling out.
   stale             | false  // The kiosk should be running something else, so it has to poll.
   unapplied         | false  // The kiosk hasn't confirmed that it applied this content.
 }

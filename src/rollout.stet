@@ -49,6 +49,17 @@ fn widen(edit state: State, id: ReleaseId, wave: Int, now: Moment) {
   }
 }
 
+// After the fleet changes, adds any kiosks that an open first wave now needs. If this fails, the
+// change has to be refused.
+pub fn keep_first_wave_safe(edit state: State, now: Moment) {
+  id = state.rolling() else return
+  release = state.release(id)
+  if release.status is not :rolling(1) { return }
+
+  wave = plan_first_wave(state, id, release.audience, now)
+  open_wave(edit state, id, 1, wave.keys())
+}
+
 pub fn plan_first_wave(state: State, id: ReleaseId, audience: Audience, now: Moment) -> Set<Name> {
   first_wave.pick(candidates(state, id, audience, now))
 }
@@ -59,6 +70,7 @@ fn candidates(state: State, id: ReleaseId, audience: Audience, now: Moment) -> L
     profile: kiosk.profile,
     is_affected: audience.includes(kiosk.profile),
     is_member: kiosk.is_member_of(id),
+    is_away: kiosk.is_away,
     is_quiet: kiosk.is_quiet(now),
   })
 }

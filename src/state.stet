@@ -4,7 +4,7 @@ import server/store
 import ./kiosks { Kiosk }
 import ./names { Name, ReleaseId }
 import ./rejection { Rejection }
-import ./releases { Release, Status }
+import ./releases { Audience, Release, Status }
 
 pub const max_kiosks = 5_000
 pub const max_releases = 100_000
@@ -53,6 +53,14 @@ pub State is saved_state.Stored {
 
     tx.guard_rule("a release only spreads once its waves have passed", waits_for_trials)
 
+    tries_everything = after.releases.all_changes(before.releases, (id, was, now) => {
+      release = was else return true
+      leaves_first_wave = release.status is :rolling(1) and now?.status is some(:rolling(2) | :live)
+      not leaves_first_wave or has_tried_everything(after, id, release.audience)
+    })
+
+    tx.guard_rule("each affected model and language passes in the first wave", tries_everything)
+
     stays_withdrawn =
       after.releases.all_old_rows(before.releases, release => release.status is not :withdrawn(_))
     tx.guard_rule("a withdrawal is final", stays_withdrawn)
@@ -67,11 +75,23 @@ pub State is saved_state.Stored {
   }
 }
 
-// Whether the kiosks that were in a release's waves before a change have all passed after it.
+// Whether the kiosks that were in a release's waves before a change have all passed after it,
+// apart from those that staff have marked away.
 fn has_waited(before: State, after: State, id: ReleaseId) -> Bool {
   before.kiosks.all().all(row => {
     not row.value().is_member_of(id)
-      or (after.kiosks.get(row.key()) is some(kiosk) and kiosk.has_passed(id))
+      or (after.kiosks.get(row.key()) is some(kiosk) and (kiosk.has_passed(id) or kiosk.is_away))
+  })
+}
+
+fn has_tried_everything(state: State, id: ReleaseId, audience: Audience) -> Bool {
+  fleet = state.kiosks.all().values()
+  passed = fleet.filter(kiosk => kiosk.has_passed(id))
+  models = Set.of(passed.map(kiosk => kiosk.profile.model))
+  languages = Set.of(passed.map(kiosk => kiosk.profile.language))
+  fleet.all(kiosk => {
+    not audience.includes(kiosk.profile)
+      or (models.has(kiosk.profile.model) and languages.has(kiosk.profile.language))
   })
 }
 
@@ -129,7 +149,7 @@ pub fn State.must_revert(self, kiosk: Kiosk) -> Bool {
 // Whether the queue can't move on until it hears from this kiosk. After a withdrawal, the next
 // release waits for the reverts, so that its first wave doesn't rely on spares that may be blank.
 pub fn State.is_waiting_for(self, kiosk: Kiosk, rolling: ReleaseId?) -> Bool {
-  if rolling is some(id) { kiosk.holds_up(id) } else { @must_revert(kiosk) }
+  if rolling is some(id) { kiosk.holds_up(id) } else { not kiosk.is_away and @must_revert(kiosk) }
 }
 
 pub fn State.is_waiting(self) -> Bool {

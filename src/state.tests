@@ -53,3 +53,10 @@ test "a release can't go on rolling after it fails" {
     state.edit_kiosk("a", kiosk => kiosk.record_failure())
   })
 }
+
+test "marking the first wave away doesn't let a release spread" {
+  expect not is_allowed(state => {
+    state.edit_kiosk("a", kiosk => { kiosk.is_away = true })
+    state.set_status(spring, :rolling(2))
+  })
+}

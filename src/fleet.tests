@@ -1,0 +1,93 @@
+import ./museum { Museum }
+
+// `a` is the first wave of release 1.
+fn rolling(others: [Str]) -> Museum {
+  var museum = Museum.of(["a m en hall", "b m en hall"])
+  for line in others { _ = museum.staff("ADD {line}") }
+  _ = museum.queue("spring")
+  expect museum.waiting() == "a"
+  museum
+}
+
+test "a silent kiosk in the first wave gets a stand-in when it's marked away" {
+  var museum = rolling(["c m en loft"])
+  _ = museum.poll("a")
+  expect museum.staff("AWAY a") == "OK"
+  expect museum.waiting() == "c"
+  expect museum.poll("b") == "keep factory"
+}
+
+test "a change that would leave the first wave unsafe is refused" {
+  var museum = rolling([])
+  for line in ["AWAY a", "AWAY b", "DESCRIBE b wall en hall"] {
+    expect museum.staff(line) == "ERR no_safe_wave"
+  }
+
+  expect museum.waiting() == "a"
+}
+
+test "a new model or language joins an open first wave" {
+  var museum = rolling(["c m en loft"])
+  expect museum.staff("DESCRIBE c m fr loft") == "OK"
+  _ = museum.staff("ADD d wall en nook")
+  expect museum.waiting() == "a c d"
+}
+
+test "a kiosk in a wave can't be described or retired until the rollout ends" {
+  var museum = rolling([])
+  for line in ["DESCRIBE a m en loft", "RETIRE a"] { expect museum.staff(line) == "ERR in_wave" }
+  _ = museum.staff("WITHDRAW 1")
+  expect museum.staff("RETIRE a") == "OK"
+  expect museum.names("KIOSKS") == ["b"]
+}
+
+test "a kiosk that's away isn't waited for, isn't counted as passed, and catches up later" {
+  var museum = rolling(["c m en hall", "d m en hall", "e m en hall", "f m en hall"])
+  _ = museum.staff("AWAY f")
+  expect museum.pass_wave() == "a"
+  for name in ["b", "c"] { _ = museum.staff("AWAY {name}") }
+  expect museum.pass_wave() == "d e"
+
+  museum.roll_out("summer")
+  _ = museum.staff("WITHDRAW 2")
+  expect museum.staff("KIOSKS e").ends_with("factory running good=factory seen=never away")
+  for name in ["b", "f"] { expect museum.poll(name) == "install 1" }
+}
+
+test "a dead kiosk's revert doesn't hold up the queue once it's marked away" {
+  var museum = rolling(["c m en loft"])
+  _ = museum.poll("a")
+  _ = museum.staff("WITHDRAW 1")
+  _ = museum.queue("fix")
+  expect museum.waiting() == "a"
+  _ = museum.staff("AWAY a")
+  expect museum.waiting() == "c"
+  expect museum.poll("a") == "revert factory"
+}
+
+test "a release with no safe first wave when its turn comes waits for the fleet to change" {
+  var museum = rolling(["c m en loft", "d m en loft"])
+  _ = museum.queue("loft", "rooms=loft")
+  _ = museum.staff("AWAY d")
+  _ = museum.staff("WITHDRAW 1")
+  expect museum.poll("c") == "keep factory"
+  _ = museum.staff("BACK d")
+  expect museum.poll("c") == "install 2"
+}
+
+test "a kiosk that changes language leaves content that isn't for it" {
+  var museum = Museum.of(["a m en hall", "b m fr loft"])
+  for language in ["fr", "en"] { museum.roll_out(language, "languages={language}") }
+  _ = museum.staff("DESCRIBE a m fr hall")
+  expect museum.apply("a") == "factory"
+  expect museum.poll("a") == "install 1"
+}
+
+test "BACK lets a kiosk try a release that failed on it again" {
+  var museum = Museum.of(["a m en hall"])
+  museum.roll_out("spring")
+  _ = museum.call("a", "FAILED 1")
+  expect museum.apply("a") == "factory"
+  _ = museum.staff("BACK a")
+  expect museum.poll("a") == "install 1"
+}
