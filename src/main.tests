@@ -1,5 +1,6 @@
 // These tests run the real main on a simulated network, disk and clock.
 import server/scenarios { checkpoint, power_loss, send_sigterm, start, write_bytes }
+import ./museum { digest }
 
 with scenarios
 
@@ -94,6 +95,19 @@ test "a new token replaces the old one even on an open connection, and neither i
     expect is_denied("thief", "KIOSK a {first}")
     expect send("a", "KIOSK a {second}") == "OK"
     for token in [first, second] { expect scenarios.count_writes_containing(token) == 0 }
+  })
+}
+
+test "the log follows each release" {
+  with_server(() => {
+    since = checkpoint()
+    _ = token_from("ADD a touch en hall")
+    expect send("staff", "RELEASE spring /spring {digest} 60") == "OK 1"
+    expect send("staff", "WITHDRAW 1") == "OK"
+    lines = since.log_lines().filter(line => line.contains("release 1"))
+    expect lines.size == 2
+      and lines[0].contains("rolling wave=1")
+      and lines[1].contains("withdrawn")
   })
 }
 

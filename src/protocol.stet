@@ -8,7 +8,7 @@ pub type Request = sign_in(SignIn) | query(Query) | command(Command) | call(Call
 
 pub type SignIn = staff(token: Text) | kiosk(name: Name, token: Text)
 
-pub type Query = kiosks(after: Name?) | waiting(after: Name?) | releases(after: ReleaseId?)
+pub type Query = status | kiosks(after: Name?) | waiting(after: Name?) | releases(after: ReleaseId?)
 
 pub type Command =
   | change_fleet(kiosk: Name, change: FleetChange)
@@ -43,6 +43,7 @@ pub fn parse(line: [u8]) -> Request {
       audience: parse_audience(words[5..]),
     }))
     ["WITHDRAW", id] => :command(:withdraw(parse_id(id)))
+    ["STATUS"] => :query(:status)
     ["KIOSKS"] => :query(:kiosks(none))
     ["KIOSKS", after] => :query(:kiosks(parse_name(after)))
     ["WAITING"] => :query(:waiting(none))
@@ -60,7 +61,8 @@ pub fn parse(line: [u8]) -> Request {
 
 fn is_command(word: Str) -> Bool {
   word is "STAFF" | "KIOSK" | "ADD" | "DESCRIBE" | "RETIRE" | "AWAY" | "BACK" | "TOKEN" | "RELEASE"
-    | "WITHDRAW" | "KIOSKS" | "WAITING" | "RELEASES" | "POLL" | "APPLIED" | "HEALTHY" | "FAILED"
+    | "WITHDRAW" | "STATUS" | "KIOSKS" | "WAITING" | "RELEASES" | "POLL" | "APPLIED" | "HEALTHY"
+    | "FAILED"
 }
 
 fn fleet_change(kiosk: Str, change: FleetChange) -> Request {

@@ -10,6 +10,7 @@ const page_size = 100
 // Returns the reply.
 pub fn run(state: State, query: Query) -> Text {
   match query {
+    :status => "OK {status(state)}"
     :kiosks(after) => {
       page = state.kiosks.all().after(after else "").limit(page_size)
       listing(page.map(row => kiosk_line(state, row.key(), row.value())))
@@ -20,6 +21,21 @@ pub fn run(state: State, query: Query) -> Text {
       listing(page.map(row => release_line(row.key(), row.value())))
     }
   }
+}
+
+// What the queue is doing, or why it isn't moving.
+fn status(state: State) -> Text {
+  rolling = state.rolling()
+  fleet = state.kiosks.all().values()
+  waiting = fleet.count(kiosk => state.is_waiting_for(kiosk, rolling))
+  if rolling is some(id) {
+    passed = fleet.count(kiosk => kiosk.has_passed(id))
+    return "{state.release(id).status.describe()} release={id} passed={passed} waiting={waiting}"
+  }
+
+  if waiting > 0 { return "reverting waiting={waiting}" }
+  id = state.head_of_queue() else return "idle"
+  "blocked release={id}"
 }
 
 fn listing(lines: [Text]) -> Text {
@@ -59,15 +75,7 @@ fn waiting_lines(state: State, after: Name?) -> List<Text> {
 }
 
 fn release_line(id: ReleaseId, release: Release) -> Text {
-  status = match release.status {
-    :queued => "queued"
-    :rolling(wave) => "rolling wave={wave}"
-    :live => "live"
-    :withdrawn(none) => "withdrawn"
-    :withdrawn(some(kiosk)) => "withdrawn failed_on={kiosk}"
-  }
-
-  "{id} {release.name} {release.location} {release.digest} {release.wait} {status}"
+  "{id} {release.name} {release.location} {release.digest} {release.wait} {release.status.describe()}"
     + selection_field("models", release.audience.models)
     + selection_field("languages", release.audience.languages)
     + selection_field("rooms", release.audience.rooms)

@@ -25,6 +25,16 @@ pub data Release {
   status: Status = :queued,
 }
 
+pub fn Status.describe(self) -> Text {
+  match self {
+    :queued => "queued"
+    :rolling(wave) => "rolling wave={wave}"
+    :live => "live"
+    :withdrawn(none) => "withdrawn"
+    :withdrawn(some(kiosk)) => "withdrawn failed_on={kiosk}"
+  }
+}
+
 fn Selection.has(self, name: Name) -> Bool {
   match self {
     :any_name => true

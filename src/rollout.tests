@@ -61,3 +61,15 @@ test "a new kiosk catches up with the newest release that was tried on its model
   expect museum.poll("d") == "keep factory"
   expect museum.poll("e") == "keep factory"
 }
+
+test "STATUS says what the queue is doing" {
+  var museum = Museum.of(["a touch en hall", "b touch en hall", "c touch en hall"])
+  expect museum.staff("STATUS") == "OK idle"
+  for name in ["spring", "summer"] { _ = museum.queue(name) }
+  _ = museum.pass_wave()
+  expect museum.staff("STATUS") == "OK rolling wave=2 release=1 passed=1 waiting=2"
+  _ = museum.staff("WITHDRAW 1")
+  expect museum.staff("STATUS") == "OK reverting waiting=1"
+  for name in ["b", "c", "a"] { _ = museum.staff("AWAY {name}") }
+  expect museum.staff("STATUS") == "OK blocked release=2"
+}

@@ -29,6 +29,16 @@ pub State is store.Tables
 pub const database = saved_state.Database<State>.new()
 
 pub State is saved_state.Stored {
+  fn add_to_change(before: State, edit after: State, edit tx: saved_state.Tx) {
+    _ = after.releases.all_changes(before.releases, (id, _, now) => {
+      if now is some(release) {
+        tx.log_after_commit("release {id} is {release.status.describe()}")
+      }
+
+      true
+    })
+  }
+
   // This runs after every change, and nothing is saved if a rule is broken.
   fn rules(before: State, after: State, edit tx: saved_state.Tx) {
     gives_what_it_may = after.kiosks.all_changes(before.kiosks, (_, was, now) => {
