@@ -1,5 +1,8 @@
 // These tests run the real main on a simulated network, disk and clock.
-import server/scenarios { checkpoint, power_loss, send_sigterm, start, write_bytes }
+import tasks
+import server/scenarios {
+  checkpoint, close, power_loss, send_sigterm, set_disk_fault, start, wait, write_bytes,
+}
 import ./museum { digest }
 
 with scenarios
@@ -136,5 +139,136 @@ test "a shutdown doesn't wait for an idle client" {
     send_sigterm()
     expect since.exit_codes() == [0]
     expect checkpoint().at - since.at < 1_000
+  })
+}
+
+// ## Rollouts, with races and faults
+
+const install = "OK install 1 /spring {digest} 4"
+
+// Adds kiosks to one room, each signed in on a connection of its name, and queues a release with a
+// waiting period of four seconds. Returns their tokens.
+fn start_rollout(kiosks: [Str]) -> Map<Text, Text> {
+  var tokens = Map<Text, Text>()
+  for name in kiosks {
+    token = token_from("ADD {name} touch en hall")
+    expect send(name, "KIOSK {name} {token}") == "OK"
+    tokens[name] = token
+  }
+
+  expect send("staff", "RELEASE spring /spring {digest} 4") == "OK 1"
+  tokens
+}
+
+fn reconnect(tokens: Map<Text, Text>) {
+  close("staff")
+  sign_in_staff("staff")
+  for name, token in tokens {
+    close(name)
+    expect send(name, "KIOSK {name} {token}") == "OK"
+  }
+}
+
+fn apply(kiosk: Str) {
+  expect send(kiosk, "POLL") == install
+  expect send(kiosk, "APPLIED 1") == "OK"
+}
+
+// With the 100 ms that a reply takes, the reports are 0.9 s apart, and the sixth one passes.
+fn report_healthy(kiosk: Str, times: Int) -> Text {
+  var reply = ""
+  for _ in 0..times {
+    reply = send(kiosk, "HEALTHY 1")
+    wait(800ms)
+  }
+
+  reply
+}
+
+fn pass(kiosk: Str) {
+  apply(kiosk)
+  expect report_healthy(kiosk, times: 6) == "OK passed"
+}
+
+test "the time that the server was down doesn't count toward a trial" {
+  with_server(() => {
+    tokens = start_rollout(["a", "b"])
+    apply("a")
+    expect report_healthy("a", times: 5) == "OK trying"
+    power_loss()
+    wait(10s)
+    start([])
+    reconnect(tokens)
+    expect report_healthy("a", times: 5) == "OK trying"
+    expect report_healthy("a", times: 1) == "OK passed"
+    expect send("b", "POLL") == install
+  })
+}
+
+test "kiosks that pass at once open just one wave" {
+  with_server(() => {
+    _ = start_rollout(["a", "b", "c", "d", "e"])
+    pass("a")
+    simulate(only: [], () => tasks.map(["b", "c"], kiosk => pass(kiosk)))
+    expect send("staff", "STATUS") == "OK rolling wave=3 release=1 passed=3 waiting=2"
+  })
+}
+
+test "a kiosk that polls as another fails ends up without the release" {
+  with_server(() => {
+    _ = start_rollout(["a", "b"])
+    pass("a")
+    (order, _) =
+      simulate(only: [], () => tasks.all(() => send("b", "POLL"), () => send("a", "FAILED 1")))
+    next = send("b", "POLL")
+    expect (order == install and next == "OK revert factory")
+      or (order == "OK keep factory" and next == order)
+  })
+}
+
+test "whatever fails, a confirmed failure is kept, and it recalls the release" {
+  with_server(() => {
+    tokens = start_rollout(["a", "b"])
+    apply("a")
+    reply = simulate(() => send("a", "FAILED 1"))
+
+    reconnect(tokens)
+    outcome = (send("staff", "STATUS"), send("a", "POLL"))
+    was_saved = outcome == ("OK reverting waiting=1", "OK revert factory")
+    was_dropped =
+      outcome == ("OK rolling wave=1 release=1 passed=0 waiting=1", "OK keep 1 /spring {digest} 4")
+    expect was_saved or (was_dropped and reply != "OK")
+  })
+}
+
+test "whatever fails, a kiosk that was told to install a release is told to revert it" {
+  with_server(() => {
+    tokens = start_rollout(["a", "b"])
+    order = simulate(() => send("a", "POLL"))
+
+    reconnect(tokens)
+    expect send("staff", "WITHDRAW 1") == "OK"
+    next = send("a", "POLL")
+    expect next == "OK revert factory" or (next == "OK keep factory" and order != install)
+  })
+}
+
+test "an order that can't be saved isn't given" {
+  with_server(() => {
+    tokens = start_rollout(["a", "b"])
+    set_disk_fault(:full)
+    expect send("a", "POLL") == "ERR down"
+    set_disk_fault(:ok)
+    reconnect(tokens)
+    expect send("a", "POLL") == install
+  })
+}
+
+test "a retired kiosk's connection stops working, even if its name is used again" {
+  with_server(() => {
+    expect send("a", "KIOSK a {token_from("ADD a touch en hall")}") == "OK"
+    expect send("staff", "RETIRE a") == "OK"
+    _ = token_from("ADD a touch en hall")
+    expect is_denied("a", "POLL")
   })
 }

@@ -7,10 +7,10 @@ import server/listener
 import server/rules
 import ./calls
 import ./commands
-import ./protocol
+import ./protocol { Call, Command }
 import ./queries
 import ./rejection { Rejection }
-import ./sessions { Session }
+import ./sessions { KioskPass, Session }
 import ./state { database }
 
 const max_line_size = 4_096
@@ -60,14 +60,26 @@ fn respond(
       "OK"
     }
     (some(:staff), :query(query)) => queries.run(database.state(), query)
-    (some(:staff), :command(command)) =>
-      database.change(rules.no_caller(), (state, tx) => commands.run(edit state, command, tx.now))
-    (some(:kiosk(pass)), :call(call)) => database.change(rules.no_caller(), (state, tx) => {
-      name = pass.verify(state)
-      calls.run(edit state, name, call, tx.now)
-    })
+    (some(:staff), :command(command)) => save_command(command)
+    (some(:kiosk(pass)), :call(call)) => save_call(pass, call)
     else => fail Rejection.denied
   }
+}
+
+// Recalling bad content has to work even when the server is short of room, here and in save_call.
+fn save_command(command: Command) -> Text {
+  database.change(rules.no_caller(), (state, tx) => {
+    if command is :withdraw(_) { tx.allow_when_full() }
+    commands.run(edit state, command, tx.now)
+  })
+}
+
+fn save_call(pass: KioskPass, call: Call) -> Text {
+  database.change(rules.no_caller(), (state, tx) => {
+    name = pass.verify(state)
+    if call is :report(:failed, _) or state.must_revert(state.kiosk(name)) { tx.allow_when_full() }
+    calls.run(edit state, name, call, tx.now)
+  })
 }
 
 pub fn send_goodbye(socket: net.Conn, reason: listener.EndReason) {
