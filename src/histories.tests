@@ -1,0 +1,233 @@
+// Runs random histories, and holds the server to the rules in NOTES.md. The Observer keeps its own
+// record of what was said, and judges the replies by that.
+import ./museum { Museum }
+
+type Seat = Int where 0 <= it <= 5
+type Kind = Int where 0 <= it <= 1
+type Room = Int where 0 <= it <= 2
+type Number = Int where 1 <= it <= 4
+data Place { model: Kind, language: Kind, room: Room }
+type Target = everyone | model(Kind) | language(Kind) | room(Room)
+
+type Step =
+  | add(Seat, Place)
+  | describe(Seat, Place)
+  | retire(Seat)
+  | away(Seat)
+  | back(Seat)
+  | queue(Target)
+  | withdraw(Number)
+  | poll(Seat)
+  | applied(Seat)
+  | healthy(Seat)
+  | failed(Seat)
+  | pass(Seat)
+  | pass_wave
+  | finish
+  | sleep(seconds: u8)
+
+data Screen {
+  place: Place,
+  is_away: Bool = false,
+  given: Text = "factory",
+  has_failed: Bool = false,
+  reports: List<Moment> = [],  // The healthy ones since it last applied anything.
+  passed: List<Text> = [],
+}
+
+data Observer {
+  museum: Museum = Museum {},
+  screens: Map<Text, Screen> = Map(),
+  targets: List<Target> = [],
+  withdrawn: Set<Text> = Set(),
+  wave: Text = "",   // The wave that was open at the last check,
+  reached: Int = 0,  // and how many kiosks the release had reached.
+}
+
+fn Place.words(self) -> Text { "m{@model} l{@language} r{@room}" }
+
+fn Target.words(self) -> Text {
+  match self {
+    :everyone => ""
+    :model(model) => "models=m{model}"
+    :language(language) => "languages=l{language}"
+    :room(room) => "rooms=r{room}"
+  }
+}
+
+fn Target.includes(self, place: Place) -> Bool {
+  match self {
+    :everyone => true
+    :model(model) => place.model == model
+    :language(language) => place.language == language
+    :room(room) => place.room == room
+  }
+}
+
+fn Observer.accepts(edit self, command: Str) -> Bool { @museum.staff(command).starts_with("OK") }
+
+fn Observer.run(edit self, step: Step) {
+  match step {
+    :add(seat, place) => if @accepts("ADD k{seat} {place.words()}") {
+      @screens["k{seat}"] = Screen { place }
+    }
+    :describe(seat, place) => if @accepts("DESCRIBE k{seat} {place.words()}") {
+      @screen("k{seat}").place = place
+    }
+    :retire(seat) => if @accepts("RETIRE k{seat}") { _ = @screens.swap_remove("k{seat}") }
+    :away(seat) => if @accepts("AWAY k{seat}") { @screen("k{seat}").is_away = true }
+    :back(seat) => if @accepts("BACK k{seat}") { @screen("k{seat}").is_away = false }
+    :queue(target) => if @museum.queue("r{@targets.size}", target.words()).starts_with("OK") {
+      @targets.push(target)
+    }
+    :withdraw(id) => if @accepts("WITHDRAW {id}") { @withdrawn.add("{id}") }
+    :poll(seat) => if @screens.has("k{seat}") { @poll("k{seat}") }
+    :applied(seat) => if @screens.has("k{seat}") { @applied("k{seat}") }
+    :healthy(seat) => if @screens.has("k{seat}") { @healthy("k{seat}") }
+    :failed(seat) => if @screens.has("k{seat}") { @failed("k{seat}") }
+    :pass(seat) => if @screens.has("k{seat}") { @pass("k{seat}") }
+    :pass_wave => for name in @museum.names("WAITING") { @pass(name) }
+    :finish => @finish()
+    :sleep(seconds) => @museum.now += 1s * seconds
+  }
+
+  @check_waves()
+}
+
+fn Observer.screen(edit self, name: Str) -> edit Screen {
+  edit screen = @screens.get(name) else panic("the server accepted an unknown kiosk")
+  screen
+}
+
+// Whether a release is still meant for a kiosk, going by its line in RELEASES.
+fn Observer.suits(edit self, id: Str, place: Place) -> Bool {
+  line = @museum.staff("RELEASES")
+      .lines()
+      .first_where(line => line.starts_with("{id} "))
+      .map(line => copy line)
+    else panic("there's no release {id}")
+  [
+    ("models=", "m{place.model}"),
+    ("languages=", "l{place.language}"),
+    ("rooms=", "r{place.room}"),
+  ].all(((key, name)) => line.words().all(word => not word.starts_with(key) or word.contains(name)))
+}
+
+fn Observer.poll(edit self, name: Str) {
+  order = @museum.poll(name)
+  content: Text = order.words().list()[1]
+  expect not @withdrawn.has(content)
+
+  screen = copy @screen(name)
+  if screen.has_failed or @withdrawn.has(screen.given) {
+    var last_good = "factory"
+    for id in screen.passed {
+      if not @withdrawn.has(id) and @suits(id, screen.place) { last_good = id }
+    }
+
+    expect order == "revert {last_good}"
+  }
+
+  if content.to_int() is some(id) { expect @targets[id - 1].includes(screen.place) }
+  @screen(name).given = content
+  @screen(name).has_failed = false
+}
+
+fn Observer.applied(edit self, name: Str) {
+  given = copy @screen(name).given
+  if @museum.call(name, "APPLIED {given}") == "OK" { @screen(name).reports.clear() }
+}
+
+fn Observer.healthy(edit self, name: Str) {
+  @museum.now += 15s
+  now = @museum.now
+  screen = copy @screen(name)
+  reply = @museum.call(name, "HEALTHY {screen.given}")
+  if reply.starts_with("ERR") or screen.given == "factory" or screen.passed.has(screen.given) {
+    return
+  }
+
+  // Every stretch of 15 seconds in the last minute needs a report, and so does the time before it.
+  reports = screen.reports + [now]
+  was_heard = every ago in 0..61 { reports.any(report => 0s <= now - 1s * ago - report < 15s) }
+  expect reply == if was_heard { "OK passed" } else { "OK trying" }
+  @screen(name).reports = reports
+  if not was_heard { return }
+
+  // What a kiosk can't use when it passes is forgotten.
+  var passed = List<Text>()
+  for id in screen.passed {
+    if @suits(id, screen.place) { passed.push(id) }
+  }
+
+  @screen(name).passed = passed + [screen.given]
+}
+
+fn Observer.failed(edit self, name: Str) {
+  given = copy @screen(name).given
+  if @museum.staff("STATUS").starts_with("OK rolling")
+      and @museum.staff("STATUS").contains("release={given} ") {
+    @withdrawn.add(given)
+  }
+
+  expect @museum.call(name, "FAILED {given}") == "OK"
+  @screen(name).has_failed = true
+  @screen(name).passed.retain(id => id != given)
+}
+
+fn Observer.pass(edit self, name: Str) {
+  @poll(name)
+  @applied(name)
+  for _ in 0..5 { @healthy(name) }
+}
+
+// With kiosks that behave, the queue always empties, or reaches a release with no safe first wave.
+fn Observer.finish(edit self) {
+  for _ in 0..=10 * (@targets.size + 1) { @run(:pass_wave) }
+  status = @museum.staff("STATUS")
+  expect status == "OK idle" or status.starts_with("OK blocked")
+}
+
+// Finds who is in the open waves by polling every kiosk in a copy of the museum.
+fn Observer.check_waves(edit self) {
+  ["OK", "rolling", wave, release, ..] =
+    @museum.staff("STATUS").words().list().map(word => copy word)[..] else return
+  id = release.trim_prefix("release=")
+  var probe = copy @museum, inside = List<Screen>(), outside = List<Screen>()
+  for name, screen in @screens {
+    if probe.poll(name).starts_with("revert") { _ = probe.apply(name) }
+    if probe.poll(name).ends_with(" {id}") { inside.push(screen) } else { outside.push(screen) }
+  }
+
+  added = inside.size - replace(edit @reached, inside.size)
+  is_new = replace(edit @wave, wave) != wave
+  if wave != "wave=1" {
+    passed = @screens.count((_, screen) => screen.passed.has(id))
+    expect if is_new { 1 <= added <= 2 * passed } else { added == 0 }
+    return
+  }
+
+  target = @targets[(id.to_int() else panic("that isn't an id")) - 1]
+  for _, screen in @screens {
+    place = screen.place
+    if target.includes(place) {
+      expect inside.any(tester => not tester.is_away and tester.place.model == place.model)
+      expect inside.any(tester => not tester.is_away and tester.place.language == place.language)
+    }
+
+    if @screens.count((_, other) => other.place.room == place.room) > 1 {
+      expect outside.any(spare => spare.place.room == place.room)
+    }
+  }
+}
+
+type Steps = List<Step> where it.size <= 60
+
+test "no history breaks a rule" (places: [Place; 5], steps: Steps) {
+  set_time_limit(120s)
+  var observer = Observer {}
+  for seat, place in places { observer.run(:add(seat, place)) }
+  for step in [Step.queue(:everyone), :finish, :queue(:everyone)] { observer.run(step) }
+  for step in steps { observer.run(step) }
+  observer.finish()
+}
