@@ -133,12 +133,12 @@ pub fn State.rolling(self) -> ReleaseId? {
 
 // Whether a release may be given to a kiosk.
 pub fn State.may_run(self, kiosk: Kiosk, id: ReleaseId) -> Bool {
-  release = @release(id)
-  match release.status {
+  // This runs for every kiosk in a scan, so it avoids copying the release's audience.
+  @releases.read(id, release => match release.status {
     :queued | :withdrawn(_) => false
     :rolling(_) => kiosk.is_member_of(id)
     :live => release.audience.includes(kiosk.profile)
-  }
+  }) else panic("a release is never removed")
 }
 
 // The releases that a kiosk could go back to, the latest last.
