@@ -29,6 +29,11 @@ pub fn run(edit state: State, name: Name, call: Call, now: Moment) -> Text {
 
 // The kiosk counts as updated from here on, since it may apply the order and never be heard from.
 fn collect(edit state: State, name: Name) -> Order {
+  claim if succeeds { not orders.is_withdrawn(state, result.content) }
+  claim if succeeds {
+    state.kiosks.row(name) is some(kiosk) and kiosk.content == result.content
+  }
+
   order = orders.next_order(state, state.kiosk(name))
   stage: Stage = match order.action {
     :keep => return order
@@ -78,6 +83,13 @@ fn count_healthy(edit state: State, name: Name, now: Moment) -> Text {
 
 // A live release has passed everywhere else, so its failure only sends this kiosk back.
 fn count_failure(edit state: State, name: Name) -> Text {
+  // One failure is enough to withdraw a release that's rolling out.
+  claim if (old state).kiosks.row(name) is some(kiosk)
+      and kiosk.content is some(id)
+      and (old state).releases.row(id)?.status is some(:rolling(_)) {
+    succeeds and orders.is_withdrawn(state, id)
+  }
+
   var kiosk = state.kiosk(name)
   kiosk.record_failure()
   if kiosk.content is some(id) {

@@ -9,6 +9,22 @@ pub type Action = install | revert | keep
 pub data Order { action: Action, content: ReleaseId? }
 
 pub fn next_order(state: State, kiosk: Kiosk) -> Order {
+  // Whatever the kiosk has missed, it's never told to run a withdrawn release.
+  claim not is_withdrawn(state, result.content)
+
+  // Only a kiosk that's in one of a rollout's waves gets its release.
+  claim if result.content is some(id) {
+    state.releases.row(id) is some(release)
+      and (release.status is :live
+        or (release.status is :rolling(_) and kiosk.placement?.release == id))
+  }
+
+  // If its content failed on it or was withdrawn, it goes back to its last good release.
+  claim if kiosk.stage is :failed or is_withdrawn(state, kiosk.content) {
+    result.action is :revert
+      and result.content == kiosk.good.last_where(id => is_usable(state, kiosk, id))
+  }
+
   if state.must_revert(kiosk) {
     return Order { action: :revert, content: state.good_releases(kiosk).last() }
   }
@@ -29,4 +45,14 @@ fn newer_release(state: State, kiosk: Kiosk) -> ReleaseId? {
   }
 
   none
+}
+
+pub spec fn is_withdrawn(state: State, content: ReleaseId?) -> Bool {
+  content is some(id) and state.releases.row(id)?.status is some(:withdrawn(_))
+}
+
+spec fn is_usable(state: State, kiosk: Kiosk, id: ReleaseId) -> Bool {
+  release = state.releases.row(id) else return false
+  (release.status is :live and release.audience.includes(kiosk.profile))
+    or (release.status is :rolling(_) and kiosk.placement?.release == id)
 }

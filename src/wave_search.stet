@@ -89,6 +89,7 @@ fn Room.count(edit self, kiosk: Candidate) {
 
 // Adds kiosks until every need is covered. If that can't be done, it leaves the wave as it was and
 // returns false.
+// allow(may-not-terminate): each call uses a try and adds a kiosk, so it goes no deeper than the fleet.
 fn Search.complete(edit self) -> Bool {
   need = @scarcest_need() else return true
   options = @needs[need].choices.filter(choice => @is_allowed(choice))
