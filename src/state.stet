@@ -1,10 +1,11 @@
-// The stored data, and the rules that every change to it has to follow.
+// The stored data, and the questions that several modules ask of it.
 import server/saved_state
 import server/store
 import ./kiosks { Kiosk }
 import ./names { Name, ReleaseId }
 import ./rejection { Rejection }
-import ./releases { Audience, Release, Status }
+import ./releases { Release, Status }
+import ./safety
 
 pub const max_kiosks = 5_000
 pub const max_releases = 100_000
@@ -41,68 +42,25 @@ pub State is saved_state.Stored {
 
   // This runs after every change, and nothing is saved if a rule is broken.
   fn rules(before: State, after: State, edit tx: saved_state.Tx) {
-    gives_what_it_may = after.kiosks.all_changes(before.kiosks, (_, was, now) => {
-      kiosk = now else return true
-      id = kiosk.content else return true
-      was?.content == id or after.may_run(kiosk, id)
-    })
+    is_final = safety.keeps_withdrawals(before, after)
+    kept_final = tx.keeps_rule("a withdrawal is final", is_final)
+    proved require kept_final
 
-    tx.guard_rule("a kiosk is only given a release that it may run", gives_what_it_may)
+    is_given = safety.gives_what_it_may(before, after)
+    tx.guard_rule("a kiosk is only given a release that it may run", is_given)
 
-    waits_for_trials = after.releases.all_changes(before.releases, (id, was, now) => {
-      match (was?.status, now?.status) {
-        (some(:rolling(wave)), some(:rolling(next))) =>
-          next == wave or has_waited(before, after, id)
-        (some(:rolling(_)), some(:live)) => has_waited(before, after, id)
-        (some(:live), some(:live)) => true
-        (_, some(:live)) => false
-        (_, some(:rolling(wave))) => wave == 1
-        else => true
-      }
-    })
+    is_halted = safety.halts_on_failure(before, after)
+    tx.guard_rule("a release stops rolling out when it fails", is_halted)
 
-    tx.guard_rule("a release only spreads once its waves have passed", waits_for_trials)
+    is_earned = safety.earns_each_pass(before, after, tx.now)
+    tx.guard_rule("a release is only good after a trial", is_earned)
 
-    tries_everything = after.releases.all_changes(before.releases, (id, was, now) => {
-      release = was else return true
-      leaves_first_wave = release.status is :rolling(1) and now?.status is some(:rolling(2) | :live)
-      not leaves_first_wave or has_tried_everything(after, id, release.audience)
-    })
+    is_waited = safety.waits_for_waves(before, after)
+    tx.guard_rule("a release only spreads once its waves have passed", is_waited)
 
-    tx.guard_rule("each affected model and language passes in the first wave", tries_everything)
-
-    stays_withdrawn =
-      after.releases.all_old_rows(before.releases, release => release.status is not :withdrawn(_))
-    tx.guard_rule("a withdrawal is final", stays_withdrawn)
-
-    failure_halts = after.kiosks.all_changes(before.kiosks, (_, _, now) => {
-      kiosk = now else return true
-      id = kiosk.content else return true
-      kiosk.stage is not :failed or after.release(id).status is not :rolling(_)
-    })
-
-    tx.guard_rule("a release stops rolling out when it fails", failure_halts)
+    is_tried = safety.tries_everything(before, after)
+    tx.guard_rule("each affected model and language passes in the first wave", is_tried)
   }
-}
-
-// Whether the kiosks that were in a release's waves before a change have all passed after it,
-// apart from those that staff have marked away.
-fn has_waited(before: State, after: State, id: ReleaseId) -> Bool {
-  before.kiosks.all().all(row => {
-    not row.value().is_member_of(id)
-      or (after.kiosks.get(row.key()) is some(kiosk) and (kiosk.has_passed(id) or kiosk.is_away))
-  })
-}
-
-fn has_tried_everything(state: State, id: ReleaseId, audience: Audience) -> Bool {
-  fleet = state.kiosks.all().values()
-  passed = fleet.filter(kiosk => kiosk.has_passed(id))
-  models = Set.of(passed.map(kiosk => kiosk.profile.model))
-  languages = Set.of(passed.map(kiosk => kiosk.profile.language))
-  fleet.all(kiosk => {
-    not audience.includes(kiosk.profile)
-      or (models.has(kiosk.profile.model) and languages.has(kiosk.profile.language))
-  })
 }
 
 pub fn State.kiosk(self, name: Name) -> Kiosk { @kiosks.get(name) else fail Rejection.missing }

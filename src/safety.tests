@@ -1,5 +1,8 @@
-// These tests break each rule in `State.rules` on purpose, which the commands never do.
+// These tests break each rule on purpose, which the commands never do.
+import server/saved_state
 import ./museum { Museum }
+import ./names { Name }
+import ./releases { Status }
 
 const spring = ReleaseId(1)
 const summer = ReleaseId(2)
@@ -32,10 +35,21 @@ test "a release can't spread before its wave has passed" {
   status: Status = each(:rolling(2), :live)
   expect not is_allowed(state => state.set_status(spring, status))
   expect not is_allowed(state => state.set_status(summer, status))
-  expect is_allowed(state => {
-    state.edit_kiosk("a", kiosk => kiosk.good.push(spring))
-    state.set_status(spring, status)
-  })
+}
+
+test "a later wave can't be skipped" {
+  var museum = Museum.of(["a touch en hall", "b touch en hall"])
+  _ = museum.queue("spring")
+  museum.pass("a")
+  var after = copy museum.state
+  after.set_status(spring, :live)
+  expect not waits_for_waves(museum.state, after)
+  after.edit_kiosk("b", kiosk => kiosk.good.push(spring))
+  expect waits_for_waves(museum.state, after)
+}
+
+test "a pass has to be earned" {
+  expect not is_allowed(state => state.edit_kiosk("a", kiosk => kiosk.good.push(spring)))
 }
 
 test "a withdrawn release can't be given out, or brought back" {

@@ -1,0 +1,79 @@
+// The rules that every change to the State has to follow. `State.rules` enforces them.
+import ./names { ReleaseId }
+import ./releases { Audience }
+import ./state { State }
+import ./trial
+
+pub fn keeps_withdrawals(before: State, after: State) -> Bool {
+  after.releases.all_old_rows(before.releases, release => release.status is not :withdrawn(_))
+}
+
+pub fn gives_what_it_may(before: State, after: State) -> Bool {
+  after.kiosks.all_changes(before.kiosks, (_, was, now) => {
+    kiosk = now else return true
+    id = kiosk.content else return true
+    was?.content == id or after.may_run(kiosk, id)
+  })
+}
+
+pub fn halts_on_failure(before: State, after: State) -> Bool {
+  after.kiosks.all_changes(before.kiosks, (_, _, now) => {
+    kiosk = now else return true
+    id = kiosk.content else return true
+    kiosk.stage is not :failed or after.release(id).status is not :rolling(_)
+  })
+}
+
+pub fn earns_each_pass(before: State, after: State, time: Moment) -> Bool {
+  after.kiosks.all_changes(before.kiosks, (_, was, now) => {
+    kiosk = now else return true
+    earlier = was else return kiosk.good.is_empty()
+    kiosk.good.all(id => {
+      if earlier.has_passed(id) { return true }
+      :trying(streak) = earlier.stage else return false
+      wait = after.release(id).wait
+      earlier.content == id and trial.extend(streak, time, wait).has_passed(wait)
+    })
+  })
+}
+
+pub fn waits_for_waves(before: State, after: State) -> Bool {
+  after.releases.all_changes(before.releases, (id, was, now) => {
+    match (was?.status, now?.status) {
+      (some(:rolling(wave)), some(:rolling(next))) => next == wave or has_waited(before, after, id)
+      (some(:rolling(_)), some(:live)) => has_waited(before, after, id)
+      (some(:live), some(:live)) => true
+      (_, some(:live)) => false
+      (_, some(:rolling(wave))) => wave == 1
+      else => true
+    }
+  })
+}
+
+// Whether the kiosks that were in a release's waves before a change have all passed after it,
+// apart from those that staff have marked away.
+fn has_waited(before: State, after: State, id: ReleaseId) -> Bool {
+  before.kiosks.all().all(row => {
+    not row.value().is_member_of(id)
+      or (after.kiosks.get(row.key()) is some(kiosk) and (kiosk.has_passed(id) or kiosk.is_away))
+  })
+}
+
+pub fn tries_everything(before: State, after: State) -> Bool {
+  after.releases.all_changes(before.releases, (id, was, now) => {
+    release = was else return true
+    leaves_first_wave = release.status is :rolling(1) and now?.status is some(:rolling(2) | :live)
+    not leaves_first_wave or has_tried_everything(after, id, release.audience)
+  })
+}
+
+fn has_tried_everything(state: State, id: ReleaseId, audience: Audience) -> Bool {
+  fleet = state.kiosks.all().values()
+  passed = fleet.filter(kiosk => kiosk.has_passed(id))
+  models = Set.of(passed.map(kiosk => kiosk.profile.model))
+  languages = Set.of(passed.map(kiosk => kiosk.profile.language))
+  fleet.all(kiosk => {
+    not audience.includes(kiosk.profile)
+      or (models.has(kiosk.profile.model) and languages.has(kiosk.profile.language))
+  })
+}
