@@ -10,8 +10,6 @@ const max_good_releases = 64
 
 pub data Profile { model: Name, language: Name, room: Name }
 
-pub data Placement { release: ReleaseId, wave: Int }
-
 // How far a kiosk has got with the content that it was last given.
 pub type Stage = installing | reverting | running | trying(Streak) | failed
 
@@ -20,14 +18,14 @@ pub data Kiosk {
   token: TokenHash,
   is_away: Bool = false,  // Staff have said that it's out of service.
   last_call: Moment? = none,
-  placement: Placement? = none,  // The latest wave that it was put in.
+  member_of: ReleaseId? = none,  // The latest release whose waves it was put in.
   content: ReleaseId? = none,    // What it was last given. None is its factory content.
   stage: Stage = :running,
   good: List<ReleaseId> = [],  // The releases whose trials it has passed, the latest last.
   failed_through: ReleaseId = ReleaseId(0),  // The newest live release that failed on it.
 }
 
-pub fn Kiosk.is_member_of(self, id: ReleaseId) -> Bool { @placement?.release == id }
+pub fn Kiosk.is_member_of(self, id: ReleaseId) -> Bool { @member_of == id }
 
 pub fn Kiosk.has_passed(self, id: ReleaseId) -> Bool { @good.has(id) }
 

@@ -15,8 +15,7 @@ pub fn next_order(state: State, kiosk: Kiosk) -> Order {
   // Only a kiosk that's in one of a rollout's waves gets its release.
   claim if result.content is some(id) {
     state.releases.row(id) is some(release)
-      and (release.status is :live
-        or (release.status is :rolling(_) and kiosk.placement?.release == id))
+      and (release.status is :live or (release.status is :rolling(_) and kiosk.member_of == id))
   }
 
   // If its content failed on it or was withdrawn, it goes back to its last good release.
@@ -54,5 +53,5 @@ pub spec fn is_withdrawn(state: State, content: ReleaseId?) -> Bool {
 spec fn is_usable(state: State, kiosk: Kiosk, id: ReleaseId) -> Bool {
   release = state.releases.row(id) else return false
   (release.status is :live and release.audience.includes(kiosk.profile))
-    or (release.status is :rolling(_) and kiosk.placement?.release == id)
+    or (release.status is :rolling(_) and kiosk.member_of == id)
 }

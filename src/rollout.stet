@@ -1,6 +1,5 @@
 // Moves the queue along. Releases roll out one at a time, in the order that they were queued.
 import ./first_wave { Candidate }
-import ./kiosks { Placement }
 import ./later_waves
 import ./names { Name, ReleaseId }
 import ./releases { Audience }
@@ -78,6 +77,6 @@ fn candidates(state: State, id: ReleaseId, audience: Audience, now: Moment) -> L
 fn open_wave(edit state: State, id: ReleaseId, wave: Int, members: [Name]) {
   state.set_status(id, :rolling(wave))
   for name in members {
-    state.edit_kiosk(name, kiosk => { kiosk.placement = Placement { release: id, wave } })
+    state.edit_kiosk(name, kiosk => { kiosk.member_of = id })
   }
 }
