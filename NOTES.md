@@ -15,3 +15,17 @@
 5. A failure stops the rollout, and every kiosk that took the release is sent back to its own last good one.
 6. Only staff can change the fleet or the queue, and a kiosk can only speak for itself.
 7. Whatever the server has answered with OK survives a crash.
+
+## Other rules
+- Releases roll out one at a time, in order. The next doesn't start until every kiosk in service has confirmed any revert that it's due.
+- The kiosk that a room keeps out of a first wave has to be in service, but needn't be affected by the release. A room's only kiosk may be in the wave.
+- A first wave prefers kiosks that have called in the last ten minutes, and rooms where another one has too. The search for it gives up after 20,000 tries, with `ERR gave_up`.
+- While a first wave is open, it gains any kiosks that a change to the fleet calls for, such as a stand-in for one that's away. If it can't stay safe, the change is refused.
+- A kiosk in a wave can't be described or retired until that rollout ends. It stays in the wave if it's marked away.
+- In later waves the rooms take turns, and each room's last untouched kiosk goes last.
+- Once its first wave passes, a release is only for the models and languages that were tried. A new kind of kiosk waits for the next release.
+- A release is live when no kiosk in service is left for another wave. Kiosks that are away or new then get the newest live release that's for them when they poll.
+- A kiosk counts as updated once it has been sent an order, even if it never confirms. Its pass stands even if it goes silent afterward.
+- A kiosk's last good release is the latest that it passed itself, that hasn't been withdrawn or failed on it, and that still suits its description. It remembers 64, and with none left it goes back to its factory content.
+- When a live release fails on a kiosk, the kiosk isn't offered that one or an older one as an update until staff send BACK.
+- If the clock goes back between two healthy reports, the trial starts again.
