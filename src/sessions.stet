@@ -14,6 +14,10 @@ pub type Session = staff | kiosk(KioskPass)
 // name is only given out by `verify`.
 pub type KioskPass { name: Name, token: TokenHash }
 
+pub fn KioskPass.new(name: Name, token: Str) -> KioskPass {
+  KioskPass { name, token: tokens.hash(token) }
+}
+
 pub fn KioskPass.verify(self, state: State) -> Name {
   kiosk = state.kiosks.get(@name) else fail Rejection.denied
   if not kiosk.token.matches(@token) { fail Rejection.denied }
@@ -34,7 +38,7 @@ pub fn sign_in(
     }
     // A kiosk's token is 16 random bytes, so guesses at it need no throttle.
     :kiosk(name, token) => {
-      pass = KioskPass { name, token: tokens.hash(token) }
+      pass = KioskPass(name, token)
       _ = pass.verify(state)
       :kiosk(pass)
     }
