@@ -21,7 +21,7 @@ pub fn run(edit state: State, name: Name, call: Call, now: Moment) -> Text {
       match report {
         :applied => confirm(edit state, name, now)
         :healthy => count_healthy(edit state, name, now)
-        :failed => count_failure(edit state, name)
+        :failed => count_failure(edit state, name, now)
       }
     }
   }
@@ -82,7 +82,7 @@ fn count_healthy(edit state: State, name: Name, now: Moment) -> Text {
 }
 
 // A live release has passed everywhere else, so its failure only sends this kiosk back.
-fn count_failure(edit state: State, name: Name) -> Text {
+fn count_failure(edit state: State, name: Name, now: Moment) -> Text {
   // One failure is enough to withdraw a release that's rolling out.
   claim if (old state).kiosks.row(name) is some(kiosk)
       and kiosk.content is some(id)
@@ -91,6 +91,7 @@ fn count_failure(edit state: State, name: Name) -> Text {
   }
 
   var kiosk = state.kiosk(name)
+  ends_rollout = kiosk.content is some(id) and state.release(id).status is :rolling(_)
   kiosk.record_failure()
   if kiosk.content is some(id) {
     if state.release(id).status is :live {
@@ -101,5 +102,8 @@ fn count_failure(edit state: State, name: Name) -> Text {
   }
 
   state.kiosks.put(name, kiosk)
+
+  // If this kiosk is away, there may be no revert for the next release to wait for.
+  if ends_rollout { rollout.advance(edit state, now) }
   "OK"
 }

@@ -91,3 +91,12 @@ test "BACK lets a kiosk try a release that failed on it again" {
   _ = museum.staff("BACK a")
   expect museum.poll("a") == "install 1"
 }
+
+test "the next release starts at once if the only kiosk to revert is away" {
+  var museum = rolling(["c m en loft"])
+  _ = museum.queue("fix")
+  _ = museum.poll("a")
+  _ = museum.staff("AWAY a")
+  expect museum.call("a", "FAILED 1") == "OK"
+  expect museum.staff("STATUS") == "OK rolling wave=1 release=2 passed=0 waiting=1"
+}

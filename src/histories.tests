@@ -92,6 +92,7 @@ fn Observer.run(edit self, step: Step) {
   }
 
   @check_waves()
+  @check_blocked()
 }
 
 fn Observer.screen(edit self, name: Str) -> edit Screen {
@@ -208,17 +209,41 @@ fn Observer.check_waves(edit self) {
   }
 
   target = @targets[(id.to_int() else panic("that isn't an id")) - 1]
-  for _, screen in @screens {
-    place = screen.place
-    if target.includes(place) {
-      expect inside.any(tester => not tester.is_away and tester.place.model == place.model)
-      expect inside.any(tester => not tester.is_away and tester.place.language == place.language)
+  expect is_safe_first_wave(target, inside, outside)
+}
+
+// The queue may only be blocked if no set of kiosks would make a safe first wave.
+fn Observer.check_blocked(edit self) {
+  status = @museum.staff("STATUS")
+  id = status.strip_prefix("OK blocked release=")?.to_int() else return
+  target = @targets[id - 1]
+  screens = @screens.values()
+  for bits in 1..1 << screens.size {
+    var inside = List<Screen>(), outside = List<Screen>()
+    for i, screen in screens {
+      if (bits >> i) % 2 == 1 { inside.push(screen) } else { outside.push(screen) }
     }
 
-    if @screens.count((_, other) => other.place.room == place.room) > 1 {
-      expect outside.any(spare => spare.place.room == place.room)
+    expect not is_safe_first_wave(target, inside, outside)
+  }
+}
+
+fn is_safe_first_wave(target: Target, inside: [Screen], outside: [Screen]) -> Bool {
+  fleet = inside + outside
+  testers = inside.filter(screen => not screen.is_away)
+  covers = every screen in fleet {
+    if target.includes(screen.place) {
+      testers.any(tester => tester.place.model == screen.place.model)
+        and testers.any(tester => tester.place.language == screen.place.language)
     }
   }
+
+  spares = every member in inside {
+    fleet.count(screen => screen.place.room == member.place.room) == 1
+      or outside.any(spare => spare.place.room == member.place.room and not spare.is_away)
+  }
+
+  covers and spares and inside.all(member => target.includes(member.place))
 }
 
 type Steps = List<Step> where it.size <= 60
