@@ -7,21 +7,38 @@ import ./rejection { Rejection }
 import ./rollout
 import ./state { State }
 
-// Returns the reply.
-pub fn run(edit state: State, name: Name, call: Call, now: Moment) -> Text {
+data Outcome {
+  reply: Text,
+  frees_queue: Bool = false,  // The queue may have been waiting for this call.
+}
+
+// Returns the reply. Without `may_advance`, it opens no wave.
+pub fn run(
+  edit state: State,
+  name: Name,
+  call: Call,
+  now: Moment,
+  may_advance: Bool = true,
+) -> Text {
+  outcome = record(edit state, name, call, now)
+  if may_advance and outcome.frees_queue { rollout.advance(edit state, now) }
+  outcome.reply
+}
+
+fn record(edit state: State, name: Name, call: Call, now: Moment) -> Outcome {
   state.edit_kiosk(name, kiosk => { kiosk.last_call = now })
   match call {
     :poll => {
       order = collect(edit state, name)
-      "OK {order.action.name} {describe(state, order.content)}"
+      Outcome { reply: "OK {order.action.name} {describe(state, order.content)}" }
     }
     :report(report, content) => {
       // A late report about earlier content mustn't be taken for news of the current one.
       if content != state.kiosk(name).content { fail Rejection.stale }
       match report {
-        :applied => confirm(edit state, name, now)
+        :applied => confirm(edit state, name)
         :healthy => count_healthy(edit state, name, now)
-        :failed => count_failure(edit state, name, now)
+        :failed => count_failure(edit state, name)
       }
     }
   }
@@ -56,33 +73,31 @@ fn describe(state: State, content: ReleaseId?) -> Text {
 }
 
 // If the kiosk had to apply its content again, any trial starts over.
-fn confirm(edit state: State, name: Name, now: Moment) -> Text {
+fn confirm(edit state: State, name: Name) -> Outcome {
   var kiosk = state.kiosk(name)
   if state.has_bad_content(kiosk) { fail Rejection.stale }
   was_reverting = kiosk.stage is :reverting
   kiosk.stage = :running
   state.kiosks.put(name, kiosk)
-  if was_reverting { rollout.advance(edit state, now) }
-  "OK"
+  Outcome { reply: "OK", frees_queue: was_reverting }
 }
 
-fn count_healthy(edit state: State, name: Name, now: Moment) -> Text {
+fn count_healthy(edit state: State, name: Name, now: Moment) -> Outcome {
   var kiosk = state.kiosk(name)
   if state.has_bad_content(kiosk) { fail Rejection.stale }
   if kiosk.stage is :installing | :reverting { fail Rejection.unapplied }
-  id = kiosk.content else return "OK passed"
-  if kiosk.has_passed(id) { return "OK passed" }
+  id = kiosk.content else return Outcome { reply: "OK passed" }
+  if kiosk.has_passed(id) { return Outcome { reply: "OK passed" } }
 
   has_passed = kiosk.extend_trial(now, state.release(id).wait)
   if has_passed { kiosk.record_pass(id, state.good_releases(kiosk)) }
   state.kiosks.put(name, kiosk)
-  if not has_passed { return "OK trying" }
-  if kiosk.is_member_of(id) { rollout.advance(edit state, now) }
-  "OK passed"
+  if not has_passed { return Outcome { reply: "OK trying" } }
+  Outcome { reply: "OK passed", frees_queue: kiosk.is_member_of(id) }
 }
 
 // A live release has passed everywhere else, so its failure only sends this kiosk back.
-fn count_failure(edit state: State, name: Name, now: Moment) -> Text {
+fn count_failure(edit state: State, name: Name) -> Outcome {
   // One failure is enough to withdraw a release that's rolling out.
   claim if (old state).kiosks.row(name) is some(kiosk)
       and kiosk.content is some(id)
@@ -104,6 +119,5 @@ fn count_failure(edit state: State, name: Name, now: Moment) -> Text {
   state.kiosks.put(name, kiosk)
 
   // If this kiosk is away, there may be no revert for the next release to wait for.
-  if ends_rollout { rollout.advance(edit state, now) }
-  "OK"
+  Outcome { reply: "OK", frees_queue: ends_rollout }
 }

@@ -8,8 +8,8 @@ import ./releases { Release }
 import ./rollout
 import ./state { max_releases, State }
 
-// Returns the reply.
-pub fn run(edit state: State, command: Command, now: Moment) -> Text {
+// Returns the reply. Without `may_advance`, it opens no wave.
+pub fn run(edit state: State, command: Command, now: Moment, may_advance: Bool = true) -> Text {
   reply = match command {
     :change_fleet(name, change) => {
       outcome = fleet.change(edit state, name, change)
@@ -25,7 +25,7 @@ pub fn run(edit state: State, command: Command, now: Moment) -> Text {
     }
   }
 
-  rollout.advance(edit state, now)
+  if may_advance { rollout.advance(edit state, now) }
   reply
 }
 

@@ -2,6 +2,7 @@
 // only what's on disk.
 import error
 import net
+import tasks
 import server/config
 import server/listener
 import server/rules
@@ -60,25 +61,44 @@ fn respond(
       "OK"
     }
     (some(:staff), :query(query)) => queries.run(database.state(), query)
-    (some(:staff), :command(command)) => save_command(command)
-    (some(:kiosk(pass)), :call(call)) => save_call(pass, call)
+    (some(:staff), :command(command)) => run_command(command)
+    (some(:kiosk(pass)), :call(call)) => run_call(pass, call)
     else => fail Rejection.denied
   }
 }
 
-// Recalling bad content has to work even when the server is short of room, here and in save_call.
-fn save_command(command: Command) -> Text {
+fn run_command(command: Command) -> Text {
+  if command is not :withdraw(_) { return save_command(command, true) }
+  save_recall(may_advance => save_command(command, may_advance))
+}
+
+fn run_call(pass: KioskPass, call: Call) -> Text {
+  if call is not :report(:failed | :applied, _) { return save_call(pass, call, true) }
+  save_recall(may_advance => save_call(pass, call, may_advance))
+}
+
+// A recall may let the next release start, and planning its wave takes memory for the whole fleet.
+// If there isn't enough, the recall is saved by itself. It does no harm if it's saved twice.
+fn save_recall(save: concurrent fn(Bool) -> Text fails Rejection | error.Error) -> Text {
+  tasks.isolated(() => save(true)) catch tasks.StopReport(stop) {
+    Log.line("can't start the next release: {stop}")
+    save(false)
+  }
+}
+
+// Recalling bad content has to work even when the disk is full, here and in save_call.
+fn save_command(command: Command, may_advance: Bool) -> Text {
   database.change(rules.no_caller(), (state, tx) => {
     if command is :withdraw(_) { tx.allow_when_full() }
-    commands.run(edit state, command, tx.now)
+    commands.run(edit state, command, tx.now, may_advance)
   })
 }
 
-fn save_call(pass: KioskPass, call: Call) -> Text {
+fn save_call(pass: KioskPass, call: Call, may_advance: Bool) -> Text {
   database.change(rules.no_caller(), (state, tx) => {
     name = pass.verify(state)
     if call is :report(:failed, _) or state.must_revert(state.kiosk(name)) { tx.allow_when_full() }
-    calls.run(edit state, name, call, tx.now)
+    calls.run(edit state, name, call, tx.now, may_advance)
   })
 }
 

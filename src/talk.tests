@@ -8,8 +8,8 @@ with Fs, Disk, FileInfo, FileControl = FakeDisk.new()
 
 fn send(pass: KioskPass?, line: Str) -> Text {
   match (pass, protocol.parse(line)) {
-    (none, :command(command)) => save_command(command)
-    (some(kiosk), :call(call)) => save_call(kiosk, call)
+    (none, :command(command)) => run_command(command)
+    (some(kiosk), :call(call)) => run_call(kiosk, call)
     else => panic("{line} isn't for this caller")
   } catch error.Error { status: 507, .. } {
     "full"
