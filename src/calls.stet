@@ -51,6 +51,18 @@ fn collect(edit state: State, name: Name) -> Order {
     state.kiosks.row(name) is some(kiosk) and kiosk.content == result.content
   }
 
+  claim if (old state).kiosks.row(name) is some(kiosk) {
+    succeeds and (if result.content is some(id) { orders.is_usable(old state, kiosk, id) })
+  }
+
+  // Collecting a revert leaves it due, so it's given again until the kiosk confirms it.
+  claim if (old state).kiosks.row(name) is some(kiosk) and orders.is_due_revert(old state, kiosk) {
+    succeeds
+      and result.action is :revert
+      and result.content == kiosk.good.last_where(id => orders.is_usable(old state, kiosk, id))
+      and state.kiosks.row(name)?.stage is some(:reverting)
+  }
+
   order = orders.next_order(state, state.kiosk(name))
   stage: Stage = match order.action {
     :keep => return order
@@ -103,6 +115,14 @@ fn count_failure(edit state: State, name: Name) -> Outcome {
       and kiosk.content is some(id)
       and (old state).releases.row(id)?.status is some(:rolling(_)) {
     succeeds and orders.is_withdrawn(state, id)
+  }
+
+  // The kiosk can't be sent back to what just failed on it, but keeps its other good releases.
+  claim if (old state).kiosks.row(name) is some(was) {
+    succeeds
+      and state.kiosks.row(name) is some(kiosk)
+      and kiosk.stage is :failed
+      and kiosk.good == was.good.filter(id => id != was.content)
   }
 
   var kiosk = state.kiosk(name)

@@ -18,12 +18,15 @@ pub data Candidate {
 // every kiosk, since one that isn't affected can still be its room's spare.
 pub fn pick(fleet: [Candidate]) -> Set<Name> {
   claim if succeeds {
-    covers_everything(fleet, result) and spares_every_room(fleet, result)
+    covers_everything(fleet, result)
+      and spares_every_room(fleet, result)
+      and has_only_affected(fleet, result)
   }
 
   if not fleet.any(kiosk => kiosk.is_affected) { fail Rejection.nobody }
   wave = wave_search.find(fleet)
-  if not (is_covering(fleet, wave) and is_sparing(fleet, wave)) { panic("the wave isn't safe") }
+  is_safe = is_covering(fleet, wave) and is_sparing(fleet, wave) and is_on_target(fleet, wave)
+  if not is_safe { panic("the wave isn't safe") }
   wave
 }
 
@@ -54,6 +57,12 @@ pub spec fn spares_every_room(fleet: [Candidate], wave: Set<Name>) -> Bool {
   }
 }
 
+pub spec fn has_only_affected(fleet: [Candidate], wave: Set<Name>) -> Bool {
+  every name in wave {
+    any kiosk in fleet { kiosk.name == name and kiosk.is_affected }
+  }
+}
+
 fn is_covering(fleet: [Candidate], wave: Set<Name>) -> Bool {
   claim if result { covers_everything(fleet, wave) }
 
@@ -76,4 +85,11 @@ fn is_sparing(fleet: [Candidate], wave: Set<Name>) -> Bool {
       or spared_rooms.has(kiosk.profile.room)
       or fleet.count(other => other.profile.room == kiosk.profile.room) == 1
   })
+}
+
+fn is_on_target(fleet: [Candidate], wave: Set<Name>) -> Bool {
+  claim if result { has_only_affected(fleet, wave) }
+
+  affected = Set.of(fleet.filter(kiosk => kiosk.is_affected).map(kiosk => kiosk.name))
+  wave.all(name => affected.has(name))
 }

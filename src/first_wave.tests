@@ -66,6 +66,11 @@ test "the checks reject a wave that misses a model, a language or a spare" {
   expect not is_sparing(fleet, Set.of<Name>(["a", "b", "c"]))
 }
 
+test "the checks reject a wave with a kiosk that isn't affected, or isn't in the fleet" {
+  fleet = fleet_of(["a m1 en hall", "b m1 en loft unaffected"])
+  expect not is_on_target(fleet, Set.of<Name>(["a", each("b", "c")]))
+}
+
 type Small = Int where 0 <= it <= 2
 type Role = free | unaffected | member | away | quiet | away_member
 data Drawn { model: Small, language: Small, room: Small, role: Role }

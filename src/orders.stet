@@ -2,6 +2,7 @@
 // kiosk, so there's no old order for it to find after an absence.
 import ./kiosks { Kiosk }
 import ./names { ReleaseId }
+import ./releases
 import ./state { State }
 
 pub type Action = install | revert | keep
@@ -12,16 +13,13 @@ pub fn next_order(state: State, kiosk: Kiosk) -> Order {
   // Whatever the kiosk has missed, it's never told to run a withdrawn release.
   claim not is_withdrawn(state, result.content)
 
-  // Only a kiosk that's in one of a rollout's waves gets its release.
-  claim if result.content is some(id) {
-    state.releases.row(id) is some(release)
-      and (release.status is :live or (release.status is :rolling(_) and kiosk.member_of == id))
-  }
+  // It only gets a release that's for it, and during the rollout only if it's in one of the waves.
+  claim if result.content is some(id) { is_usable(state, kiosk, id) }
 
-  // If its content failed on it or was withdrawn, it goes back to its last good release.
-  claim if kiosk.stage is :failed or is_withdrawn(state, kiosk.content) {
-    result.action is :revert
-      and result.content == kiosk.good.last_where(id => is_usable(state, kiosk, id))
+  // It goes back to its last good release when it has to, and at no other time.
+  claim (result.action is :revert) == is_due_revert(state, kiosk)
+  claim if is_due_revert(state, kiosk) {
+    result.content == kiosk.good.last_where(id => is_usable(state, kiosk, id))
   }
 
   if state.must_revert(kiosk) {
@@ -50,8 +48,15 @@ pub spec fn is_withdrawn(state: State, content: ReleaseId?) -> Bool {
   content is some(id) and state.releases.row(id)?.status is some(:withdrawn(_))
 }
 
-spec fn is_usable(state: State, kiosk: Kiosk, id: ReleaseId) -> Bool {
+// A revert is still due once it has been collected, until the kiosk confirms it.
+pub spec fn is_due_revert(state: State, kiosk: Kiosk) -> Bool {
+  kiosk.stage is :failed | :reverting
+    or is_withdrawn(state, kiosk.content)
+    or (kiosk.content is some(id) and not is_usable(state, kiosk, id))
+}
+
+pub spec fn is_usable(state: State, kiosk: Kiosk, id: ReleaseId) -> Bool {
   release = state.releases.row(id) else return false
-  (release.status is :live and release.audience.includes(kiosk.profile))
-    or (release.status is :rolling(_) and kiosk.member_of == id)
+  releases.is_for(release.audience, kiosk.profile)
+    and (release.status is :live or (release.status is :rolling(_) and kiosk.member_of == id))
 }

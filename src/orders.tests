@@ -104,3 +104,10 @@ test "a kiosk remembers its last 64 good releases" {
   _ = museum.staff("WITHDRAW 2")
   expect museum.poll("a") == "revert factory"
 }
+
+test "a kiosk that was put in a wave by mistake still isn't given a release that isn't for it" {
+  var museum = Museum.of(["a m en hall", "b m fr hall"])
+  _ = museum.queue("english", "languages=en")
+  museum.state.edit_kiosk("b", kiosk => { kiosk.member_of = ReleaseId(1) })
+  expect museum.poll("b") == "keep factory"
+}

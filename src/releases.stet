@@ -42,7 +42,16 @@ fn Selection.has(self, name: Name) -> Bool {
   }
 }
 
+// A release is for a kiosk unless one of its lists leaves out the kiosk's model, language or room.
+pub spec fn is_for(audience: Audience, profile: Profile) -> Bool {
+  not (audience.models is :only(models) and not models.has(profile.model))
+    and not (audience.languages is :only(languages) and not languages.has(profile.language))
+    and not (audience.rooms is :only(rooms) and not rooms.has(profile.room))
+}
+
 pub fn Audience.includes(self, profile: Profile) -> Bool {
+  claim result == is_for(self, profile)
+
   @models.has(profile.model) and @languages.has(profile.language) and @rooms.has(profile.room)
 }
 

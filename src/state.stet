@@ -94,7 +94,7 @@ pub fn State.may_run(self, kiosk: Kiosk, id: ReleaseId) -> Bool {
   // This runs for every kiosk in a scan, so it avoids copying the release's audience.
   @releases.read(id, release => match release.status {
     :queued | :withdrawn(_) => false
-    :rolling(_) => kiosk.is_member_of(id)
+    :rolling(_) => kiosk.is_member_of(id) and release.audience.includes(kiosk.profile)
     :live => release.audience.includes(kiosk.profile)
   }) else panic("a release is never removed")
 }
