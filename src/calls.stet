@@ -1,4 +1,5 @@
 // What kiosks send. Like a staff command, each call edits a draft of the State.
+import ./effects
 import ./kiosks { Stage }
 import ./names { content_name, Name, ReleaseId }
 import ./orders { Order }
@@ -20,6 +21,29 @@ pub fn run(
   now: Moment,
   may_advance: Bool = true,
 ) -> Text {
+  // A kiosk only speaks for itself, and can't change what staff have said about it.
+  claim if succeeds {
+    every other: Name {
+      other == name or effects.leaves_kiosk(old state, state, other)
+    }
+  }
+
+  claim if succeeds {
+    (old state).kiosks.row(name) is some(was)
+      and state.kiosks.row(name) is some(kiosk)
+      and kiosk.profile == was.profile
+      and kiosk.token == was.token
+      and kiosk.is_away == was.is_away
+  }
+
+  // It can't queue a release, and can only withdraw the one that it was given, by failing.
+  claim if succeeds {
+    every id: ReleaseId {
+      effects.only_advances(old state, state, id)
+        or (call == :report(:failed, id) and (old state).kiosks.row(name)?.content == id)
+    }
+  }
+
   outcome = record(edit state, name, call, now)
   if may_advance and outcome.frees_queue { rollout.advance(edit state, now) }
   outcome.reply

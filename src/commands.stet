@@ -1,7 +1,8 @@
 // The staff's commands that write. Each one edits a draft of the State, which is discarded if the
 // command is rejected, so a command doesn't have to undo its earlier edits.
+import ./effects
 import ./fleet
-import ./names { ReleaseId }
+import ./names { Name, ReleaseId }
 import ./protocol { Command }
 import ./rejection { Rejection }
 import ./releases { Release }
@@ -10,6 +11,11 @@ import ./state { max_releases, State }
 
 // Returns the reply. Without `may_advance`, it opens no wave.
 pub fn run(edit state: State, command: Command, now: Moment, may_advance: Bool = true) -> Text {
+  // Staff can't start, lengthen or pass a trial, or confirm a revert.
+  claim if succeeds {
+    every kiosk: Name { effects.leaves_progress(old state, state, kiosk) }
+  }
+
   reply = match command {
     :change_fleet(name, change) => {
       outcome = fleet.change(edit state, name, change)

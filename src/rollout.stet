@@ -1,4 +1,5 @@
 // Moves the queue along. Releases roll out one at a time, in the order that they were queued.
+import ./effects
 import ./first_wave { Candidate }
 import ./later_waves
 import ./names { Name, ReleaseId }
@@ -7,6 +8,9 @@ import ./state { State }
 
 // Does whatever has become possible. Nothing here is driven by time alone, so there's no timer.
 pub fn advance(edit state: State, now: Moment) {
+  claim every name: Name { effects.leaves_kiosk(old state, state, name) }
+  claim every other: ReleaseId { effects.only_advances(old state, state, other) }
+
   id = state.head_of_queue() else return
   if state.release(id).status is :rolling(wave) and not state.is_waiting() {
     widen(edit state, id, wave, now)
@@ -51,6 +55,9 @@ fn widen(edit state: State, id: ReleaseId, wave: Int, now: Moment) {
 // After the fleet changes, adds any kiosks that an open first wave now needs. If this fails, the
 // change has to be refused.
 pub fn keep_first_wave_safe(edit state: State, now: Moment) {
+  claim every name: Name { effects.leaves_kiosk(old state, state, name) }
+  claim every other: ReleaseId { effects.only_advances(old state, state, other) }
+
   id = state.rolling() else return
   release = state.release(id)
   if release.status is not :rolling(1) { return }
@@ -75,6 +82,8 @@ fn candidates(state: State, id: ReleaseId, audience: Audience, now: Moment) -> L
 }
 
 fn open_wave(edit state: State, id: ReleaseId, wave: Int, members: [Name]) {
+  claim every kiosk: Name { effects.leaves_kiosk(old state, state, kiosk) }
+
   state.set_status(id, :rolling(wave))
   for name in members {
     state.edit_kiosk(name, kiosk => { kiosk.member_of = id })
