@@ -8,8 +8,17 @@ import tasks
 import server/config
 import server/listener
 import server/saved_state
+import ./calls
+import ./commands
+import ./queries
 import ./state { database }
 import ./talk
+
+// There's no way around the checks that talk.stet claims to make.
+claim never uses commands.run except [talk.handle_connection]
+claim never uses queries.run except [talk.handle_connection]
+claim never uses calls.run except [talk.save_call]
+claim never uses saved_state.Database.change except [talk.save_command, talk.save_call]
 
 data Options is cli.Cli {
   listen: net.Address,  // where staff and kiosks connect

@@ -19,6 +19,9 @@ pub fn KioskPass.new(name: Name, token: Str) -> KioskPass {
 }
 
 pub fn KioskPass.verify(self, state: State) -> Name {
+  claim succeeds == (state.kiosks.row(@name) is some(kiosk) and kiosk.token.bytes == @token.bytes)
+  claim if succeeds { result == @name } else { fails Rejection.denied }
+
   kiosk = state.kiosks.get(@name) else fail Rejection.denied
   if not kiosk.token.matches(@token) { fail Rejection.denied }
   @name

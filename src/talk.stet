@@ -3,6 +3,7 @@
 import error
 import net
 import tasks
+import server/auth_throttle
 import server/config
 import server/listener
 import server/rules
@@ -23,8 +24,14 @@ pub const options: listener.Options = listener.Options {
 }
 
 pub fn handle_connection(edit connection: listener.Connection, staff_tokens: config.Tokens) {
+  // Nothing is run for staff until this connection has shown a valid staff token.
+  claim before commands.run(_, _, _, _) { auth_throttle.verify_token_text returned :valid(_) }
+  claim before queries.run(_, _) { auth_throttle.verify_token_text returned :valid(_) }
+
   var session: Session? = none
   loop {
+    invariant if session is some(:staff) { auth_throttle.verify_token_text returned :valid(_) }
+
     connection.mark_idle()  // A shutdown doesn't wait for a connection that is between requests.
     line = connection.read_line(max_line_size)
     reply = respond(edit session, staff_tokens, connection.socket, line) catch e {
@@ -96,6 +103,11 @@ fn save_command(command: Command, may_advance: Bool) -> Text {
 
 fn save_call(pass: KioskPass, call: Call, may_advance: Bool) -> Text {
   database.change(rules.no_caller(), (state, tx) => {
+    // The kiosk's token is checked again for each call.
+    claim before calls.run(_, caller, _, _, _) {
+      last KioskPass.verify returned verified and verified == caller
+    }
+
     name = pass.verify(state)
     if call is :report(:failed, _) or state.must_revert(state.kiosk(name)) { tx.allow_when_full() }
     calls.run(edit state, name, call, tx.now, may_advance)
