@@ -44,12 +44,24 @@ pub fn run(
     }
   }
 
+  claim if succeeds {
+    every id: ReleaseId { effects.moves_trial(old state, state, name, call, now, id) }
+  }
+
+  claim if succeeds {
+    every id: ReleaseId { effects.keeps_wait(old state, state, id) }
+  }
+
   outcome = record(edit state, name, call, now)
   if may_advance and outcome.frees_queue { rollout.advance(edit state, now) }
   outcome.reply
 }
 
 fn record(edit state: State, name: Name, call: Call, now: Moment) -> Outcome {
+  claim if succeeds {
+    every id: ReleaseId { effects.moves_trial(old state, state, name, call, now, id) }
+  }
+
   state.edit_kiosk(name, kiosk => { kiosk.last_call = now })
   match call {
     :poll => {

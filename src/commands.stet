@@ -16,6 +16,10 @@ pub fn run(edit state: State, command: Command, now: Moment, may_advance: Bool =
     every kiosk: Name { effects.leaves_progress(old state, state, kiosk) }
   }
 
+  claim if succeeds {
+    every id: ReleaseId { effects.keeps_wait(old state, state, id) }
+  }
+
   reply = match command {
     :change_fleet(name, change) => {
       outcome = fleet.change(edit state, name, change)

@@ -1,7 +1,9 @@
-// Terms for claims about what a change leaves alone.
+// Terms for claims about what a request changes, and what it leaves alone.
 import ./kiosks { Kiosk }
 import ./names { Name, ReleaseId }
+import ./protocol { Call }
 import ./state { State }
+import ./trial
 
 // The kiosk wasn't added, removed or edited, except to put it in a wave.
 pub spec fn leaves_kiosk(before: State, after: State, name: Name) -> Bool {
@@ -30,4 +32,33 @@ pub spec fn only_advances(before: State, after: State, id: ReleaseId) -> Bool {
     } else {
       release.status is not :withdrawn(_)
     }
+}
+
+pub spec fn keeps_wait(before: State, after: State, id: ReleaseId) -> Bool {
+  if before.releases.row(id) is some(was) { after.releases.row(id)?.wait == was.wait }
+}
+
+// What a call does to its kiosk's trial of a release. Only HEALTHY can lengthen or pass the trial,
+// and only APPLIED can begin it.
+pub spec fn moves_trial(
+  before: State,
+  after: State,
+  name: Name,
+  call: Call,
+  now: Moment,
+  id: ReleaseId,
+) -> Bool {
+  was = before.kiosks.row(name) else return false
+  kiosk = after.kiosks.row(name) else return false
+  if call == :report(:healthy, id) and was.is_on_trial(id) {
+    release = before.releases.row(id) else return false
+    streak = trial.extend(was.streak(), now, release.wait)
+    if streak.has_passed(release.wait) { return kiosk.good.has(id) }
+    return kiosk.is_on_trial(id) and kiosk.streak() == streak
+  }
+
+  if kiosk.good.has(id) and not was.good.has(id) { return false }
+  if not kiosk.is_on_trial(id) { return true }
+  if call == :report(:applied, id) { return kiosk.streak() is none }
+  was.is_on_trial(id) and kiosk.streak() == was.streak()
 }

@@ -38,6 +38,15 @@ pub fn Kiosk.is_quiet(self, now: Moment) -> Bool {
   not (@last_call is some(last_call) and now - last_call <= quiet_after)
 }
 
+// It has confirmed that it's running this release, and hasn't yet passed it.
+pub spec fn Kiosk.is_on_trial(self, id: ReleaseId) -> Bool {
+  @content == id and @stage is :running | :trying(_) and not @good.has(id)
+}
+
+pub spec fn Kiosk.streak(self) -> Streak? {
+  if @stage is :trying(streak) { streak } else { none }
+}
+
 // Counts a healthy report, and returns whether it completes the trial of the kiosk's content.
 pub fn Kiosk.extend_trial(edit self, now: Moment, wait: WaitSeconds) -> Bool {
   streak = trial.extend(if @stage is :trying(earlier) { earlier } else { none }, now, wait)

@@ -10,6 +10,7 @@ import server/listener
 import server/saved_state
 import ./calls
 import ./commands
+import ./evidence
 import ./queries
 import ./state { database }
 import ./talk

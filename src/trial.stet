@@ -41,12 +41,12 @@ pub proof fn silence_never_passes(reports: [Moment], wait: WaitSeconds, moment: 
   streak_has_no_silence(reports, wait, moment)
 }
 
-spec fn streak_after(reports: [Moment], wait: WaitSeconds) -> Streak? {
+pub spec fn streak_after(reports: [Moment], wait: WaitSeconds) -> Streak? {
   last = reports.last() else return none
   extend(streak_after(reports[..reports.size - 1], wait), last, wait)
 }
 
-spec fn is_heard_soon_after(reports: [Moment], wait: WaitSeconds, moment: Moment) -> Bool {
+pub spec fn is_heard_soon_after(reports: [Moment], wait: WaitSeconds, moment: Moment) -> Bool {
   any report in reports { 0 <= 4 * (report - moment).micros() <= 1_000_000 * wait }
 }
 

@@ -1,0 +1,85 @@
+// Proves that a kiosk only passes a trial by its own healthy reports, whatever requests the server
+// gets. Nothing calls this code.
+import ./calls
+import ./commands
+import ./names { Name, ReleaseId }
+import ./protocol { Call, Command }
+import ./state { State }
+import ./trial
+
+pub type Write = staff(Command) | kiosk(Name, Call)
+pub data Event { write: Write, at: Moment, may_advance: Bool }
+
+// After any history, if a request makes a release good for a kiosk, then it's that kiosk's HEALTHY
+// for that release. And no moment of the waiting period before it was more than a quarter of that
+// period from another such report, sent since the kiosk's last APPLIED.
+pub fn only_reports_pass(
+  history: [Event],
+  last: Event,
+  name: Name,
+  id: ReleaseId,
+  moment: Moment,
+) -> ProofOnly<Bool> fails nothing {
+  claim result
+
+  var state = State {}, heard = List<Moment>()
+  for event in history {
+    invariant has_streak_of(state, name, id, heard)
+
+    // allow(lost-edit): this State is only imagined, so it isn't saved.
+    follow(edit state, edit heard, event, name, id)
+  }
+
+  spec had_passed = has_passed(state, name, id)
+  follow(edit state, edit heard, last, name, id)
+  release =
+    state.releases.get(id) else return proof_only(had_passed or not has_passed(state, name, id))
+
+  proof trial.silence_never_passes(heard, release.wait, moment)
+  proof_only(
+    if has_passed(state, name, id) and not had_passed {
+      last.write == :kiosk(name, :report(:healthy, id))
+        and (if 0 <= (last.at - moment).micros() <= 1_000_000 * release.wait {
+          trial.is_heard_soon_after(heard, release.wait, moment)
+        })
+    }
+  )
+}
+
+// Runs one request as talk.stet does. `heard` goes by the accepted requests alone, and not by the
+// State.
+fn follow(edit state: State, edit heard: List<Moment>, event: Event, name: Name, id: ReleaseId) {
+  proved require has_streak_of(state, name, id, heard)
+  claim has_streak_of(state, name, id, heard)
+  claim if has_passed(state, name, id) and not has_passed(old state, name, id) {
+    event.write == :kiosk(name, :report(:healthy, id))
+      and state.releases.row(id) is some(release)
+      and trial.streak_after(heard, release.wait) is some(streak)
+      and streak.latest == event.at
+      and streak.has_passed(release.wait)
+  }
+
+  var draft = copy state
+  _ = match event.write {
+    :staff(command) => commands.run(edit draft, command, event.at, event.may_advance)
+    :kiosk(caller, call) => calls.run(edit draft, caller, call, event.at, event.may_advance)
+  } catch _ {
+    return
+  }
+
+  state = draft
+  if event.write == :kiosk(name, :report(:applied, id)) { heard.clear() }
+  if event.write == :kiosk(name, :report(:healthy, id)) { heard.push(event.at) }
+}
+
+spec fn has_passed(state: State, name: Name, id: ReleaseId) -> Bool {
+  state.kiosks.row(name) is some(kiosk) and kiosk.good.has(id)
+}
+
+// If the kiosk is on trial with this release, its saved streak is the one that these reports make.
+spec fn has_streak_of(state: State, name: Name, id: ReleaseId, heard: [Moment]) -> Bool {
+  if state.kiosks.row(name) is some(kiosk) and kiosk.is_on_trial(id) {
+    state.releases.row(id) is some(release)
+      and kiosk.streak() == trial.streak_after(heard, release.wait)
+  }
+}
