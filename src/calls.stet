@@ -44,6 +44,14 @@ pub fn run(
     }
   }
 
+  // A failure of a release that's rolling out is never refused, and it ends the rollout.
+  claim if call is :report(:failed, some(id))
+      and (old state).kiosks.row(name)?.content == id
+      and (old state).releases.row(id)?.status is some(:rolling(_)) {
+    succeeds and orders.is_withdrawn(state, id)
+  }
+
+  claim if succeeds { effects.moves_stage(old state, state, name, call) }
   claim if succeeds {
     every id: ReleaseId { effects.moves_trial(old state, state, name, call, now, id) }
   }
@@ -58,6 +66,7 @@ pub fn run(
 }
 
 fn record(edit state: State, name: Name, call: Call, now: Moment) -> Outcome {
+  claim if succeeds { effects.moves_stage(old state, state, name, call) }
   claim if succeeds {
     every id: ReleaseId { effects.moves_trial(old state, state, name, call, now, id) }
   }

@@ -3,6 +3,7 @@
 import ./effects
 import ./fleet
 import ./names { Name, ReleaseId }
+import ./orders
 import ./protocol { Command }
 import ./rejection { Rejection }
 import ./releases { Release }
@@ -18,6 +19,11 @@ pub fn run(edit state: State, command: Command, now: Moment, may_advance: Bool =
 
   claim if succeeds {
     every id: ReleaseId { effects.keeps_wait(old state, state, id) }
+  }
+
+  // Any release can be withdrawn.
+  claim if command is :withdraw(id) and (old state).releases.row(id) is not none {
+    succeeds and orders.is_withdrawn(state, id)
   }
 
   reply = match command {

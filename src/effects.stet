@@ -1,6 +1,7 @@
 // Terms for claims about what a request changes, and what it leaves alone.
 import ./kiosks { Kiosk }
 import ./names { Name, ReleaseId }
+import ./orders
 import ./protocol { Call }
 import ./state { State }
 import ./trial
@@ -61,4 +62,27 @@ pub spec fn moves_trial(
   if not kiosk.is_on_trial(id) { return true }
   if call == :report(:applied, id) { return kiosk.streak() is none }
   was.is_on_trial(id) and kiosk.streak() == was.streak()
+}
+
+// What a call does to its kiosk's content and stage. Only POLL gives it other content, and only
+// APPLIED of that content ends a revert.
+pub spec fn moves_stage(before: State, after: State, name: Name, call: Call) -> Bool {
+  was = before.kiosks.row(name) else return false
+  kiosk = after.kiosks.row(name) else return false
+  :report(report, content) = call else return is_collected(after, was, kiosk)
+  content == was.content and content == kiosk.content and match report {
+    :applied => was.stage is not :failed and kiosk.stage is :running
+    :healthy => kiosk.stage == was.stage
+      or (content is some(id)
+        and was.is_on_trial(id)
+        and if kiosk.good.has(id) { kiosk.stage is :running } else { kiosk.stage is :trying(_) })
+    :failed => kiosk.stage is :failed and kiosk.good == was.good.filter(id => id != content)
+  }
+}
+
+spec fn is_collected(state: State, was: Kiosk, kiosk: Kiosk) -> Bool {
+  if kiosk.content is some(id) and not orders.is_usable(state, was, id) { return false }
+  if kiosk.member_of != was.member_of { return false }
+  if orders.is_due_revert(state, was) { return kiosk.stage is :reverting }
+  kiosk.stage is :installing or (kiosk.content == was.content and kiosk.stage == was.stage)
 }

@@ -24,6 +24,23 @@ pub fn halts_on_failure(before: State, after: State) -> Bool {
   })
 }
 
+pub fn extends_streaks(before: State, after: State, time: Moment) -> Bool {
+  after.kiosks.all_changes(before.kiosks, (_, was, now) => {
+    kiosk = now else return true
+    :trying(streak) = kiosk.stage else return true
+    earlier = was else return false
+    if earlier.content != kiosk.content { return false }
+    if earlier.stage == kiosk.stage { return true }
+    id = kiosk.content else return false
+    wait = after.release(id).wait
+    match earlier.stage {
+      :running => streak == trial.extend(none, time, wait)
+      :trying(shorter) => streak == trial.extend(shorter, time, wait)
+      :installing | :reverting | :failed => false
+    }
+  })
+}
+
 pub fn earns_each_pass(before: State, after: State, time: Moment) -> Bool {
   after.kiosks.all_changes(before.kiosks, (_, was, now) => {
     kiosk = now else return true

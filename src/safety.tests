@@ -3,6 +3,7 @@ import server/saved_state
 import ./museum { Museum }
 import ./names { Name }
 import ./releases { Status }
+import ./trial { Streak }
 
 const spring = ReleaseId(1)
 const summer = ReleaseId(2)
@@ -50,6 +51,31 @@ test "a later wave can't be skipped" {
 
 test "a pass has to be earned" {
   expect not is_allowed(state => state.edit_kiosk("a", kiosk => kiosk.good.push(spring)))
+}
+
+test "a streak can't be made up, stretched, or carried over to other content" {
+  var museum = Museum.of(["a touch en hall"])
+  _ = museum.queue("spring")
+  _ = museum.poll("a")
+  (start, now) = (museum.now, museum.now + 15s)
+  expect not allows_streak(museum.state, spring, Streak { began: now, latest: now })
+
+  _ = museum.apply("a")
+  expect allows_streak(museum.state, spring, Streak { began: now, latest: now })
+  expect not allows_streak(museum.state, spring, Streak { began: start, latest: now })
+
+  _ = museum.call("a", "HEALTHY 1")
+  expect allows_streak(museum.state, spring, Streak { began: start, latest: now })
+  expect not allows_streak(museum.state, spring, Streak { began: start, latest: now + 1s })
+  expect not allows_streak(museum.state, summer, Streak { began: start, latest: start })
+}
+
+// Whether `a` may have this content and streak after a change at the streak's end.
+fn allows_streak(before: State, id: ReleaseId, streak: Streak) -> Bool {
+  var after = copy before
+  give(edit after, "a", id)
+  after.edit_kiosk("a", kiosk => { kiosk.stage = :trying(streak) })
+  extends_streaks(before, after, streak.latest)
 }
 
 test "a withdrawn release can't be given out, or brought back" {

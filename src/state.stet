@@ -47,13 +47,20 @@ pub State is saved_state.Stored {
     proved require kept_final
 
     is_given = safety.gives_what_it_may(before, after)
-    tx.guard_rule("a kiosk is only given a release that it may run", is_given)
+    kept_given = tx.keeps_rule("a kiosk is only given a release that it may run", is_given)
+    proved require kept_given
 
     is_halted = safety.halts_on_failure(before, after)
     tx.guard_rule("a release stops rolling out when it fails", is_halted)
 
+    is_extended = safety.extends_streaks(before, after, tx.now)
+    kept_extended =
+      tx.keeps_rule("a streak only grows by a report at a time, on the same content", is_extended)
+    proved require kept_extended
+
     is_earned = safety.earns_each_pass(before, after, tx.now)
-    tx.guard_rule("a release is only good after a trial", is_earned)
+    kept_earned = tx.keeps_rule("a release is only good after a trial", is_earned)
+    proved require kept_earned
 
     is_waited = safety.waits_for_waves(before, after)
     tx.guard_rule("a release only spreads once its waves have passed", is_waited)
