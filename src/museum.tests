@@ -42,6 +42,14 @@ fn Museum.change(edit self, apply: fn(edit State, Moment) -> Text fails Rejectio
   reply
 }
 
+// Tries an edit on a copy of the State, and returns the name of the first rule that it breaks.
+pub fn Museum.rule_broken_by(self, make_edit: fn(edit State)) -> Text? {
+  var after = copy @state, tx = saved_state.fake_tx("", @now)
+  make_edit(edit after)
+  saved_state.run_rules(@state, after, edit tx)
+  tx.broken_rule.map(rule => copy Str(rule.text()))
+}
+
 // Queues a release with a waiting period of a minute.
 pub fn Museum.queue(edit self, name: Str, audience: Str = "") -> Text {
   @staff("RELEASE {name} /{name} {digest} 60 {audience}")

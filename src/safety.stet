@@ -1,4 +1,5 @@
 // The rules that every change to the State has to follow. `State.rules` enforces them.
+import ./kiosks { Kiosk }
 import ./names { ReleaseId }
 import ./releases { Audience }
 import ./state { State }
@@ -80,15 +81,16 @@ pub fn tries_everything(before: State, after: State) -> Bool {
   after.releases.all_changes(before.releases, (id, was, now) => {
     release = was else return true
     leaves_first_wave = release.status is :rolling(1) and now?.status is some(:rolling(2) | :live)
-    not leaves_first_wave or has_tried_everything(after, id, release.audience)
+    not leaves_first_wave or covers_audience(after, release.audience, kiosk => kiosk.has_passed(id))
   })
 }
 
-fn has_tried_everything(state: State, id: ReleaseId, audience: Audience) -> Bool {
+// Whether each model and each language in the audience has a tester.
+pub fn covers_audience(state: State, audience: Audience, is_tester: fn(Kiosk) -> Bool) -> Bool {
   fleet = state.kiosks.all().values()
-  passed = fleet.filter(kiosk => kiosk.has_passed(id))
-  models = Set.of(passed.map(kiosk => kiosk.profile.model))
-  languages = Set.of(passed.map(kiosk => kiosk.profile.language))
+  testers = fleet.filter(kiosk => is_tester(kiosk))
+  models = Set.of(testers.map(kiosk => kiosk.profile.model))
+  languages = Set.of(testers.map(kiosk => kiosk.profile.language))
   fleet.all(kiosk => {
     not audience.includes(kiosk.profile)
       or (models.has(kiosk.profile.model) and languages.has(kiosk.profile.language))

@@ -1,5 +1,4 @@
 // These tests break each rule on purpose, which the commands never do.
-import server/saved_state
 import ./museum { Museum }
 import ./names { Name }
 import ./releases { Status }
@@ -15,11 +14,7 @@ fn is_allowed(make_edit: fn(edit State)) -> Bool {
   var museum = Museum.of(["a touch en hall", "b touch en hall"])
   for name in ["spring", "summer", "fall"] { _ = museum.queue(name) }
   _ = museum.staff("WITHDRAW 3")
-
-  var after = copy museum.state, tx = saved_state.fake_tx("", museum.now)
-  make_edit(edit after)
-  saved_state.run_rules(museum.state, after, edit tx)
-  tx.broken_rule is none
+  museum.rule_broken_by(state => make_edit(edit state)) is none
 }
 
 fn give(edit state: State, name: Name, id: ReleaseId) {

@@ -6,6 +6,7 @@ import ./names { Name, ReleaseId }
 import ./rejection { Rejection }
 import ./releases { Release, Status }
 import ./safety
+import ./saved_waves
 
 pub const max_kiosks = 5_000
 pub const max_releases = 100_000
@@ -67,6 +68,15 @@ pub State is saved_state.Stored {
 
     is_tried = safety.tries_everything(before, after)
     tx.guard_rule("each affected model and language passes in the first wave", is_tried)
+
+    is_safe = saved_waves.keeps_first_wave_safe(before, after)
+    tx.guard_rule("a first wave covers everything and spares each shared room", is_safe)
+
+    is_kept = saved_waves.keeps_members(before, after)
+    tx.guard_rule("a kiosk keeps its place in a wave until the rollout ends", is_kept)
+
+    is_admitted = saved_waves.admits_members(before, after)
+    tx.guard_rule("a kiosk only joins a wave that's for it, as that opens", is_admitted)
   }
 }
 

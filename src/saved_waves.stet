@@ -1,0 +1,91 @@
+// The State's rules about who is saved as being in a wave. They share no code with the planning of
+// waves, so that one mistake can't be in both.
+import ./kiosks { Kiosk }
+import ./names { Name, ReleaseId }
+import ./releases { Status }
+import ./safety
+import ./state { State }
+
+// Most changes are kiosks' calls, which don't need the fleet to be read.
+pub fn keeps_first_wave_safe(before: State, after: State) -> Bool {
+  opens_none =
+    after.releases.all_changes(before.releases, (_, _, now) => now?.status is not some(:rolling(1)))
+  moves_none = after.kiosks.all_changes(before.kiosks, (_, was, now) => has_same_place(was, now))
+  if opens_none and moves_none { return true }
+
+  id = after.rolling() else return true
+  after.release(id).status is not :rolling(1) or (is_sparing(after, id) and is_covering(after, id))
+}
+
+fn has_same_place(was: Kiosk?, now: Kiosk?) -> Bool {
+  was is some(earlier)
+    and now is some(kiosk)
+    and kiosk.profile == earlier.profile
+    and kiosk.is_away == earlier.is_away
+    and kiosk.member_of == earlier.member_of
+}
+
+fn is_sparing(state: State, id: ReleaseId) -> Bool {
+  // If a member shares its room, a kiosk there is in service and out of the wave.
+  claim if result {
+    every (name, member) in state.kiosks.entries() {
+      every (other, neighbor) in state.kiosks.entries() {
+        if member.member_of == id
+            and other != name
+            and neighbor.profile.room == member.profile.room {
+          any (_, spare) in state.kiosks.entries() {
+            spare.profile.room == member.profile.room
+              and spare.member_of != id
+              and not spare.is_away
+          }
+        }
+      }
+    }
+  }
+
+  fleet = state.kiosks.all().to_list()
+  members = fleet.filter(((_, kiosk)) => kiosk.member_of == id)
+  spares = fleet.filter(((_, kiosk)) => kiosk.member_of != id and not kiosk.is_away)
+  risked = Set.of(members.map(((_, kiosk)) => kiosk.profile.room))
+  spared = Set.of(spares.map(((_, kiosk)) => kiosk.profile.room))
+
+  // A room has only one kiosk if every kiosk there is its last.
+  last_in = Map.of(fleet, ((name, kiosk)) => (kiosk.profile.room, name))
+  fleet.all(((name, kiosk)) => {
+    room = kiosk.profile.room
+    not risked.has(room) or spared.has(room) or last_in.get(room) == name
+  })
+}
+
+fn is_covering(state: State, id: ReleaseId) -> Bool {
+  audience = state.release(id).audience
+  safety.covers_audience(state, audience, kiosk => kiosk.member_of == id and not kiosk.is_away)
+}
+
+// A member that left, or changed its room, could be taken for a spare while it runs the release.
+pub fn keeps_members(before: State, after: State) -> Bool {
+  after.kiosks.all_changes(before.kiosks, (_, was, now) => {
+    member = was else return true
+    id = member.member_of else return true
+    (now is some(kiosk) and kiosk.member_of == id and kiosk.profile == member.profile)
+      or status(after, id) is not some(:rolling(_))
+  })
+}
+
+// Only a first wave gains kiosks after it has opened.
+pub fn admits_members(before: State, after: State) -> Bool {
+  after.kiosks.all_changes(before.kiosks, (_, was, now) => {
+    kiosk = now else return true
+    id = kiosk.member_of else return true
+    if was?.member_of == id { return true }
+    some(:rolling(wave)) = status(after, id) else return false
+    (wave == 1 or status(before, id) != status(after, id))
+      and not kiosk.is_away
+      and after.releases.read(id, release => release.audience.includes(kiosk.profile)) == true
+  })
+}
+
+// This runs for every kiosk of a wave, so it avoids copying the release's audience.
+fn status(state: State, id: ReleaseId) -> Status? {
+  state.releases.read(id, release => release.status)
+}
