@@ -1,12 +1,40 @@
 // The rules that every change to the State has to follow. `State.rules` enforces them.
 import ./kiosks { Kiosk }
 import ./names { ReleaseId }
-import ./releases { Audience }
+import ./releases { Audience, Selection }
 import ./state { State }
 import ./trial
 
 pub fn keeps_withdrawals(before: State, after: State) -> Bool {
   after.releases.all_old_rows(before.releases, release => release.status is not :withdrawn(_))
+}
+
+// An order is proved to suit the saved release, so that has to stay what staff queued.
+pub fn keeps_releases(before: State, after: State) -> Bool {
+  after.releases.all_changes(before.releases, (_, was, now) => {
+    earlier = was else return true
+    release = now else return false
+    release.location == earlier.location
+      and release.digest == earlier.digest
+      and release.wait == earlier.wait
+      and is_within(release.audience.models, earlier.audience.models)
+      and is_within(release.audience.languages, earlier.audience.languages)
+      and is_within(release.audience.rooms, earlier.audience.rooms)
+  })
+}
+
+fn is_within(inner: Selection, outer: Selection) -> Bool {
+  :only(allowed) = outer else return true
+  inner is :only(names) and allowed.has_all(names)
+}
+
+// The check of a first wave only looks at the head of the queue.
+pub fn rolls_in_turn(before: State, after: State) -> Bool {
+  after.releases.all_changes(before.releases, (id, was, now) => match now?.status {
+    some(:queued) => was?.status is none | some(:queued)
+    some(:rolling(_)) => after.head_of_queue() == id and was?.status is not some(:live)
+    else => true
+  })
 }
 
 pub fn gives_what_it_may(before: State, after: State) -> Bool {
@@ -58,7 +86,8 @@ pub fn earns_each_pass(before: State, after: State, time: Moment) -> Bool {
 pub fn waits_for_waves(before: State, after: State) -> Bool {
   after.releases.all_changes(before.releases, (id, was, now) => {
     match (was?.status, now?.status) {
-      (some(:rolling(wave)), some(:rolling(next))) => next == wave or has_waited(before, after, id)
+      (some(:rolling(wave)), some(:rolling(next))) =>
+        next == wave or (next == wave + 1 and has_waited(before, after, id))
       (some(:rolling(_)), some(:live)) => has_waited(before, after, id)
       (some(:live), some(:live)) => true
       (_, some(:live)) => false

@@ -1,7 +1,7 @@
 // These tests break each rule on purpose, which the commands never do.
 import ./museum { Museum }
 import ./names { Name }
-import ./releases { Status }
+import ./releases { Release, Status }
 import ./trial { Streak }
 
 const spring = ReleaseId(1)
@@ -94,4 +94,40 @@ test "marking the first wave away doesn't let a release spread" {
     state.edit_kiosk("a", kiosk => { kiosk.is_away = true })
     state.set_status(spring, :rolling(2))
   })
+}
+
+test "a release can't dodge the check of its first wave by skipping a number" {
+  expect not is_allowed(state => {
+    state.edit_kiosk("a", kiosk => { kiosk.is_away = true })
+    state.set_status(spring, :rolling(3))
+  })
+}
+
+test "a release can't jump the queue, or start again" {
+  expect not is_allowed(state => state.set_status(summer, :rolling(1)))
+  expect not is_allowed(state => state.set_status(spring, :queued))
+
+  var museum = Museum.of(["a touch en hall"])
+  museum.roll_out("spring")
+  expect museum.rule_broken_by(state => state.set_status(spring, :rolling(1)))
+    == "each release rolls out once, in its turn"
+}
+
+test "a release's audience may shrink, but nothing else about it can change" {
+  var museum = Museum.of(["a touch en hall"])
+  _ = museum.queue("spring", "models=touch,wall languages=en rooms=hall")
+  release = museum.state.release(spring)
+  var edited = copy release
+  way = each(0..=6)
+  match way {
+    0 => edited.audience.models = :only(Set.of<Name>(["touch"]))
+    1 => edited.audience.models = :any_name
+    2 => edited.audience.languages = :only(Set.of<Name>(["en", "fr"]))
+    3 => edited.audience.rooms = :any_name
+    4 => edited.location = "/other"
+    5 => edited.digest = "f".repeat(64)
+    else => edited.wait = 1
+  }
+
+  expect (museum.rule_broken_by(state => state.releases.put(spring, edited)) is none) == (way == 0)
 }

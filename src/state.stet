@@ -69,6 +69,15 @@ pub State is saved_state.Stored {
     is_tried = safety.tries_everything(before, after)
     tx.guard_rule("each affected model and language passes in the first wave", is_tried)
 
+    is_as_queued = safety.keeps_releases(before, after)
+    tx.guard_rule(
+      "a release keeps its content and wait, and its audience never grows",
+      is_as_queued,
+    )
+
+    is_in_turn = safety.rolls_in_turn(before, after)
+    tx.guard_rule("each release rolls out once, in its turn", is_in_turn)
+
     is_safe = saved_waves.keeps_first_wave_safe(before, after)
     tx.guard_rule("a first wave covers everything and spares each shared room", is_safe)
 
