@@ -21,6 +21,8 @@ test "a rejected request is told why, and changes nothing" {
     ("RELEASE r /r abc 60", "bad"),
     ("RELEASE r /r {digest} 0", "bad"),
     ("RELEASE r /r {digest} 2592001", "bad"),
+    ("RELEASE r /r {digest} soon", "bad"),
+    ("RELEASE r /r {digest} 60 models", "bad"),
     ("RELEASE r /r {digest} 60 models=", "bad"),
     ("RELEASE r /r {digest} 60 colors=red", "bad"),
     ("RELEASE r /r {digest} 60 rooms=hall rooms=loft", "bad"),

@@ -205,6 +205,49 @@ test "the time that the server was down doesn't count toward a trial" {
   })
 }
 
+test "every kind of write survives a power failure right after its reply" {
+  with_server(() => {
+    var tokens = start_rollout(["a", "b"])
+    for (caller, request) in [
+      ("staff", "ADD c touch en loft"),
+      ("staff", "DESCRIBE c touch en nook"),
+      ("staff", "AWAY c"),
+      ("staff", "BACK c"),
+      ("staff", "RETIRE c"),
+      ("staff", "TOKEN a"),
+      ("staff", "RELEASE summer /summer {digest} 4"),
+      ("a", "POLL"),
+      ("a", "APPLIED 1"),
+      ("a", "HEALTHY 1"),
+      ("a", "FAILED 1"),
+      ("a", "POLL"),
+      ("a", "APPLIED factory"),
+      ("staff", "WITHDRAW 2"),
+    ] {
+      reply = send(caller, request)
+      expect reply.starts_with("OK")
+      if request == "TOKEN a" { tokens["a"] = reply.trim_prefix("OK ") }
+      before = (send("staff", "KIOSKS"), send("staff", "RELEASES"))
+      power_loss()
+      start([])
+      reconnect(tokens)
+      expect (send("staff", "KIOSKS"), send("staff", "RELEASES")) == before
+    }
+  })
+}
+
+test "staff who send a room's two spares away at once leave it one" {
+  with_server(() => {
+    _ = start_rollout(["a", "b", "c"])
+    sign_in_staff("other")
+    replies = simulate(
+      only: [],
+      () => tasks.all(() => send("staff", "AWAY b"), () => send("other", "AWAY c")),
+    )
+    expect replies == ("OK", "ERR no_safe_wave") or replies == ("ERR no_safe_wave", "OK")
+  })
+}
+
 test "kiosks that pass at once open just one wave" {
   with_server(() => {
     _ = start_rollout(["a", "b", "c", "d", "e"])
