@@ -15,6 +15,7 @@
 5. A failure stops the rollout, and every kiosk that took the release is sent back to its own last good one.
 6. Only staff can change the fleet or the queue, and a kiosk can only speak for itself.
 7. Whatever the server has answered with OK survives a crash.
+8. No kiosk is given a release that isn't for its model, language and room.
 
 ## Other rules
 - Releases roll out one at a time, in order. The next doesn't start until every kiosk in service has confirmed any revert that it's due.

@@ -65,21 +65,31 @@ If a wave is stuck, WAITING shows the silent kiosks. Go and look at them, and th
 Poll every minute or so, and after `ERR stale`.
 
 ## What's proved, checked and tested
-Proved, taking the store's tables on trust:
+Proved, for requests that don't panic, and taking the store's tables on trust:
 - The order that POLL collects never names a withdrawn release, and no request can undo a withdrawal.
-- An order names a release that's still rolling out only if the kiosk is in one of its waves.
-- Recording a kiosk's failure withdraws its release if that's rolling out. The next order for a kiosk whose content failed or was withdrawn is a revert to the latest good release on its record that it may still run.
-- No series of healthy reports passes a trial if it leaves more than a quarter of the waiting period silent.
+- An order only names a release whose saved lists allow the kiosk's model, language and room. While that release is rolling out, the kiosk also has to be in one of its waves. No write gives a kiosk any other release.
+- WITHDRAW withdraws any release, and a kiosk's FAILED withdraws the one it was given if that's rolling out. That the store then saves this is only tested.
+- A kiosk is told to revert just when its content has failed, been withdrawn or stopped suiting it, or it hasn't confirmed its last revert. Only its own APPLIED confirms one. Each time, it's sent to the latest good release on its record that it may still run, and a failure takes only the failed release off that record. That a pass keeps the earlier ones is only tested.
+- In any history of requests, a release only becomes good for a kiosk by that kiosk's HEALTHY for that release. Its accepted HEALTHY reports for it since its last APPLIED must leave no more than a quarter of the waiting period silent at a stretch. No other request, from anyone, starts or lengthens its streak.
 - A later wave has at most twice as many kiosks as have passed. Counting the passes is only tested.
+- No staff request runs until the library has accepted a staff token on that connection. Each call of a kiosk's is checked against the hash of its present token, and a refusal says only that they don't match. That leaves out timing.
+- A kiosk's call can't add, remove, describe or report for any other kiosk, change its own description, or queue a release. It can only withdraw the release that it was given, by FAILED.
 
-Checked as the server runs, and nothing is saved if a check fails:
-- Each first wave covers every affected model and language, and spares a kiosk in every shared room. That the check means this is proved.
-- A release only becomes good for a kiosk by a trial, and only spreads once each kiosk in its waves has passed or been marked away. It leaves its first wave only when every affected model and language has passed.
+Checked at run time on every change, and nothing is saved if a check fails:
+- When a first wave opens, and after each change to the fleet while it's open, its saved members cover every affected model and language, and each shared room that it touches has a kiosk in service outside it. It's proved that the check of the rooms means this, and that the check of a planned wave does. When they run is only tested.
+- A kiosk only joins a wave of a release that's for it, and stays there, with the same description, until the rollout ends.
+- A release only spreads once each kiosk in its waves has passed or been marked away. It leaves its first wave only when every affected model and language has passed, and no failure of it can be saved while it goes on rolling out.
+- Releases roll out one at a time, in order. Their content and waiting period never change, and who they're for can only shrink.
 
-The rest is only tested. That includes parsing and the wording of replies, signing in, which kiosks a release affects, that a safe first wave is found when there is one, that the queue keeps moving, and that confirmed writes survive crashes and power failures. Random histories are compared with a separate record of the rules, and test/largest_fleet.py takes 5,000 kiosks through a rollout on the built server.
+The rest is only tested:
+- Parsing and the wording of replies, and that no reply to a caller who has signed in depends on another's token.
+- That a safe first wave is found when there is one, that kiosks are offered their updates, and that the queue keeps moving. Random histories are compared with a separate record of the rules, and test/largest_fleet.py takes 5,000 kiosks through a rollout on the built server.
+- That confirmed writes survive crashes and power failures.
+- That WITHDRAW, FAILED and reverts get through when room is short. src/talk.tests fills a fake disk, and test/short_of_room.py fills the built server's memory. They can't once the disk's reserve is used up, or if the disk refuses every write.
 
 ## The code, in src/
 - **main**, **talk**, **sessions**, **tokens** and **protocol** take connections, sign callers in and parse their lines.
 - **commands**, **fleet** and **queries** serve staff. **calls** serves kiosks, and **orders** decides what each should run.
 - **rollout** moves the queue along, with waves from **first_wave**, **wave_search** and **later_waves**.
-- **state** holds the saved **kiosks** and **releases**, and **safety** has the rules for every change. **trial** judges healthy reports.
+- **state** holds the saved **kiosks** and **releases**, and **safety** and **saved_waves** have the rules for every change. **trial** judges healthy reports.
+- **effects** and **evidence** are only for proofs: what each request may change, and what it takes to pass a trial.
