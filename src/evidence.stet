@@ -24,6 +24,7 @@ pub fn only_reports_pass(
 
   var state = State {}, heard = List<Moment>()
   for event in history {
+    // The saved streak never holds more than the reports that were really sent.
     invariant has_streak_of(state, name, id, heard)
 
     // allow(lost-edit): this State is only imagined, so it isn't saved.

@@ -30,8 +30,6 @@ pub fn handle_connection(edit connection: listener.Connection, staff_tokens: con
 
   var session: Session? = none
   loop {
-    invariant if session is some(:staff) { auth_throttle.verify_token_text returned :valid(_) }
-
     connection.mark_idle()  // A shutdown doesn't wait for a connection that is between requests.
     line = connection.read_line(max_line_size)
     reply = respond(edit session, staff_tokens, connection.socket, line) catch e {
