@@ -276,10 +276,12 @@ test "whatever fails, a confirmed failure is kept, and it recalls the release" {
     reply = simulate(() => send("a", "FAILED 1"))
 
     reconnect(tokens)
-    outcome = (send("staff", "STATUS"), send("a", "POLL"))
-    was_saved = outcome == ("OK reverting waiting=1", "OK revert factory")
+
+    // The failure may still be on its way to the disk. POLL waits behind it, and STATUS wouldn't.
+    outcome = (send("a", "POLL"), send("staff", "STATUS"))
+    was_saved = outcome == ("OK revert factory", "OK reverting waiting=1")
     was_dropped =
-      outcome == ("OK rolling wave=1 release=1 passed=0 waiting=1", "OK keep 1 /spring {digest} 4")
+      outcome == ("OK keep 1 /spring {digest} 4", "OK rolling wave=1 release=1 passed=0 waiting=1")
     expect was_saved or (was_dropped and reply != "OK")
   })
 }
