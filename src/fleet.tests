@@ -100,3 +100,13 @@ test "the next release starts at once if the only kiosk to revert is away" {
   expect museum.call("a", "FAILED 1") == "OK"
   expect museum.staff("STATUS") == "OK rolling wave=1 release=2 passed=0 waiting=1"
 }
+
+test "a kiosk that was lent to another room goes back to its last good release when it returns" {
+  var museum = Museum.of(["a m en hall"])
+  museum.roll_out("hall", "rooms=hall")
+  _ = museum.staff("DESCRIBE a m en loft")
+  expect museum.apply("a") == "factory"
+  museum.roll_out("loft", "rooms=loft")
+  _ = museum.staff("DESCRIBE a m en hall")
+  expect museum.poll("a") == "revert 1"
+}
