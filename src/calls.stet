@@ -57,6 +57,10 @@ pub fn run(
   }
 
   claim if succeeds {
+    every id: ReleaseId { effects.keeps_good(old state, state, name, call, id) }
+  }
+
+  claim if succeeds {
     every id: ReleaseId { effects.keeps_wait(old state, state, id) }
   }
 

@@ -64,6 +64,16 @@ pub spec fn moves_trial(
   was.is_on_trial(id) and kiosk.streak() == was.streak()
 }
 
+// The kiosk only forgets a good release that has been withdrawn or has failed on it, unless its
+// record of 64 is full.
+pub spec fn keeps_good(before: State, after: State, name: Name, call: Call, id: ReleaseId) -> Bool {
+  was = before.kiosks.row(name) else return false
+  kiosk = after.kiosks.row(name) else return false
+  if was.good.has(id) and not kiosk.good.has(id) {
+    orders.is_withdrawn(before, id) or call == :report(:failed, id) or was.good.size >= 64
+  }
+}
+
 // What a call does to its kiosk's content and stage. Only POLL gives it other content, and only
 // APPLIED of that content ends a revert.
 pub spec fn moves_stage(before: State, after: State, name: Name, call: Call) -> Bool {

@@ -153,15 +153,7 @@ fn Observer.healthy(edit self, name: Str) {
   was_heard = every ago in 0..61 { reports.any(report => 0s <= now - 1s * ago - report < 15s) }
   expect reply == if was_heard { "OK passed" } else { "OK trying" }
   @screen(name).reports = reports
-  if not was_heard { return }
-
-  // What a kiosk can't use when it passes is forgotten.
-  var passed = List<Text>()
-  for id in screen.passed {
-    if @suits(id, screen.place) { passed.push(id) }
-  }
-
-  @screen(name).passed = passed + [screen.given]
+  if was_heard { @screen(name).passed.push(screen.given) }
 }
 
 fn Observer.failed(edit self, name: Str) {
