@@ -27,7 +27,7 @@
 - Once its first wave passes, a release is only for the models and languages that were tried. A new kind of kiosk waits for the next release.
 - A release is live when no kiosk in service is left for another wave. Kiosks that are away or new then get the newest live release that's for them when they poll.
 - A kiosk counts as updated once it has been sent an order, even if it never confirms. Its pass stands even if it goes silent afterward.
-- A kiosk's last good release is the latest that it passed itself, that hasn't been withdrawn or failed on it, and that still suits its description. It remembers 64, and with none left it goes back to its factory content.
+- A kiosk's last good release is the newest that it passed itself, that hasn't been withdrawn or failed on it, and that suits its present description. It remembers 64, whatever its description was, and with none left it goes back to its factory content.
 - When a live release fails on a kiosk, the kiosk isn't offered that one or an older one as an update until staff send BACK.
 - If the clock goes back between two healthy reports, the trial starts again.
 - WITHDRAW, FAILED and reverts are saved even when memory is short, or from a small reserve when the disk is full. If there isn't then the memory to plan the next release's first wave, that release is `blocked` until staff next write something, such as BACK, with memory to spare.

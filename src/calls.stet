@@ -75,6 +75,10 @@ fn record(edit state: State, name: Name, call: Call, now: Moment) -> Outcome {
     every id: ReleaseId { effects.moves_trial(old state, state, name, call, now, id) }
   }
 
+  claim if succeeds {
+    every id: ReleaseId { effects.keeps_good(old state, state, name, call, id) }
+  }
+
   state.edit_kiosk(name, kiosk => { kiosk.last_call = now })
   match call {
     :poll => {
@@ -151,7 +155,7 @@ fn count_healthy(edit state: State, name: Name, now: Moment) -> Outcome {
   if kiosk.has_passed(id) { return Outcome { reply: "OK passed" } }
 
   has_passed = kiosk.extend_trial(now, state.release(id).wait)
-  if has_passed { kiosk.record_pass(id, state.good_releases(kiosk)) }
+  if has_passed { kiosk.record_pass(id, state.worth_remembering(kiosk)) }
   state.kiosks.put(name, kiosk)
   if not has_passed { return Outcome { reply: "OK trying" } }
   Outcome { reply: "OK passed", frees_queue: kiosk.is_member_of(id) }

@@ -110,3 +110,20 @@ test "a kiosk that was lent to another room goes back to its last good release w
   _ = museum.staff("DESCRIBE a m en hall")
   expect museum.poll("a") == "revert 1"
 }
+
+test "a kiosk goes back to its newest good release, even if it passed an older one since" {
+  var museum = Museum.of(["a m en loft", "b m en nook"])
+  museum.roll_out("everyone")
+  _ = museum.staff("ADD c m en hall")
+  museum.roll_out("hall", "rooms=hall")
+  _ = museum.staff("DESCRIBE c m en loft")
+  expect museum.apply("c") == "factory"
+  museum.pass("c")
+  _ = museum.staff("DESCRIBE c m en hall")
+  museum.pass("c")
+
+  _ = museum.queue("bad", "rooms=hall")
+  _ = museum.poll("c")
+  _ = museum.call("c", "FAILED 3")
+  expect museum.poll("c") == "revert 2"
+}

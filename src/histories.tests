@@ -122,7 +122,7 @@ fn Observer.poll(edit self, name: Str) {
   screen = copy @screen(name)
   if screen.has_failed or @withdrawn.has(screen.given) {
     var last_good = "factory"
-    for id in screen.passed {
+    for id in screen.passed.sorted_by(id => id.to_int() else panic("that isn't an id")) {
       if not @withdrawn.has(id) and @suits(id, screen.place) { last_good = id }
     }
 

@@ -21,7 +21,7 @@ pub data Kiosk {
   member_of: ReleaseId? = none,  // The latest release whose waves it was put in.
   content: ReleaseId? = none,    // What it was last given. None is its factory content.
   stage: Stage = :running,
-  good: List<ReleaseId> = [],  // The releases whose trials it has passed, the latest last.
+  good: List<ReleaseId> = [],  // The releases whose trials it has passed, the newest last.
   failed_through: ReleaseId = ReleaseId(0),  // The newest live release that failed on it.
 }
 
@@ -54,11 +54,12 @@ pub fn Kiosk.extend_trial(edit self, now: Moment, wait: WaitSeconds) -> Bool {
   streak.has_passed(wait)
 }
 
-// Releases that it can't go back to are dropped first, so that they don't crowd out one that it
-// can.
-pub fn Kiosk.record_pass(edit self, id: ReleaseId, still_good: [ReleaseId]) {
-  @good = copy still_good.last_items(max_good_releases - 1)
+// `earlier` is what to keep of its record. A kiosk that has moved may pass an older release after a
+// newer one.
+pub fn Kiosk.record_pass(edit self, id: ReleaseId, earlier: [ReleaseId]) {
+  @good = copy earlier.last_items(max_good_releases - 1)
   @good.push(id)
+  @good.sort()
   @stage = :running
 }
 

@@ -125,9 +125,14 @@ pub fn State.may_run(self, kiosk: Kiosk, id: ReleaseId) -> Bool {
   }) else panic("a release is never removed")
 }
 
-// The releases that a kiosk could go back to, the latest last.
+// The releases that a kiosk could go back to, the newest last.
 pub fn State.good_releases(self, kiosk: Kiosk) -> List<ReleaseId> {
   kiosk.good.filter(id => @may_run(kiosk, id))
+}
+
+// The releases that a kiosk may ever go back to. One that doesn't suit it now may do so again.
+pub fn State.worth_remembering(self, kiosk: Kiosk) -> List<ReleaseId> {
+  kiosk.good.filter(id => @releases.read(id, release => release.status) is not some(:withdrawn(_)))
 }
 
 // Whether what a kiosk was last given has failed on it, been withdrawn, or stopped suiting it.
