@@ -1,5 +1,6 @@
 #!/usr/bin/env python3
-# Fills the built server's memory until it refuses new data. Bad content can still be recalled.
+# Fills the built server's memory until it refuses new data. Bad content can still be recalled, and
+# the queue moves on when the server is restarted with more.
 import itertools
 import os
 import socket
@@ -68,10 +69,10 @@ def recall_when_full(kiosks, refusal, status_of_next):
     expect(staff, "STATUS", status_of_next.format(3))
 
 
-def with_server(folder, run):
+def with_server(folder, run, memory="48M"):
     server = subprocess.Popen(
         [os.environ["PROGRAM"], "--listen", f"127.0.0.1:{PORT}", "--data", folder],
-        env={**os.environ, "STAFF_TOKENS": f"ann:{STAFF_TOKEN}", "STET_MEMORY": "48M"},
+        env={**os.environ, "STAFF_TOKENS": f"ann:{STAFF_TOKEN}", "STET_MEMORY": memory},
         stdout=subprocess.PIPE,
     )
     try:
@@ -86,3 +87,4 @@ with_server("small", lambda: recall_when_full(2, "ERR down", "OK rolling wave=1 
 
 # With this many kiosks, what's left isn't even enough to plan a wave.
 with_server("large", lambda: recall_when_full(1000, "reset", "OK blocked release={}"))
+with_server("large", lambda: expect(staff, "STATUS", "OK rolling wave=1 release=3 passed=0 waiting=1000"), "512M")
