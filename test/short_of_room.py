@@ -87,4 +87,29 @@ with_server("small", lambda: recall_when_full(2, "ERR down", "OK rolling wave=1 
 
 # With this many kiosks, what's left isn't even enough to plan a wave.
 with_server("large", lambda: recall_when_full(1000, "reset", "OK blocked release={}"))
-with_server("large", lambda: expect(staff, "STATUS", "OK rolling wave=1 release=3 passed=0 waiting=1000"), "512M")
+
+
+# Whichever way a rollout ends while memory is short, the next release starts at a restart with more.
+def resume_after(folder, recall):
+    def leave_blocked():
+        names = [f"k{i:063}" for i in range(1000)]
+        _, broken, *_ = map(add_kiosk, names)
+        for release in [1, 2]:
+            expect(staff, f"RELEASE r{release} /r{release} {DIGEST} 60", f"OK {release}")
+        assert staff(f"ADD stand-in {names[1]} en loft").startswith("OK ")
+        for step in recall:
+            if step == "fill":
+                fill_memory(names[0], "reset")
+            else:
+                caller = staff if step.startswith(("AWAY", "WITHDRAW")) else broken
+                reply = caller(step.format(names[1]))
+                assert reply.startswith("OK"), f"{step} gave {reply}"
+        expect(staff, "STATUS", "OK blocked release=2")
+
+    with_server(folder, leave_blocked)
+    with_server(folder, lambda: expect(staff, "STATUS", "OK rolling wave=1 release=2 passed=0 waiting=1000"), "512M")
+
+
+resume_after("withdrawn", ["fill", "WITHDRAW 1"])
+resume_after("reverted", ["POLL", "fill", "FAILED 1", "POLL", "APPLIED factory"])
+resume_after("away", ["POLL", "AWAY {}", "fill", "FAILED 1"])
