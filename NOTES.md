@@ -30,4 +30,4 @@
 - A kiosk's last good release is the newest that it passed itself, that hasn't been withdrawn or failed on it, and that suits its present description. It remembers 64, whatever its description was, and with none left it goes back to its factory content.
 - When a live release fails on a kiosk, the kiosk isn't offered that one or an older one as an update until staff send BACK.
 - If the clock goes back between two healthy reports, the trial starts again.
-- WITHDRAW, FAILED and reverts are saved even when memory is short, or from a small reserve when the disk is full. If there isn't then the memory to plan the next release's first wave, that release is `blocked` until staff next write something, such as BACK, with memory to spare.
+- WITHDRAW, FAILED and reverts are saved even when memory is short, or from a small reserve when the disk is full. If there isn't then the memory to plan the next release's first wave, that release is `blocked` until the server restarts, or staff next write something, with memory to spare.

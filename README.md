@@ -43,7 +43,7 @@ Names have 1 to 64 of `a-z 0-9 - _ .`. There's room for 5,000 kiosks and 100,000
 | `RETIRE kiosk` | Removes it. |
 | `RELEASE name location sha256 wait` | Queues a release, and replies with its id. `wait` is the waiting period in seconds, up to 30 days. To narrow who it affects, add any of `models=a,b`, `languages=…` and `rooms=…`. |
 | `WITHDRAW id` | Withdraws a release for good, whether it's queued, rolling out or live. |
-| `STATUS` | Replies `idle`, `rolling wave=… release=… passed=… waiting=…`, `reverting waiting=…`, or `blocked release=…` if the next release has no safe first wave. |
+| `STATUS` | Replies `idle`, `rolling wave=… release=… passed=… waiting=…`, `reverting waiting=…`, or `blocked release=…` if no safe first wave could be planned for the next release. |
 | `KIOSKS [after]`, `WAITING [after]` | Lists all the kiosks, or those that the queue is waiting for, as `kiosk model language room content stage good=… seen=… [away]`. |
 | `RELEASES [after]` | Lists the releases, as `id name location sha256 wait status`, and who each is for. |
 

@@ -4,10 +4,11 @@ import ./calls
 import ./commands
 import ./names { Name, ReleaseId }
 import ./protocol { Call, Command }
+import ./rollout
 import ./state { State }
 import ./trial
 
-pub type Write = staff(Command) | kiosk(Name, Call)
+pub type Write = staff(Command) | kiosk(Name, Call) | restart
 pub data Event { write: Write, at: Moment, may_advance: Bool }
 
 // After any history, if a request makes a release good for a kiosk, then it's that kiosk's HEALTHY
@@ -47,7 +48,7 @@ pub fn only_reports_pass(
   )
 }
 
-// Runs one request as talk.stet does. `heard` goes by the accepted requests alone, and not by the
+// Makes one write as talk.stet does. `heard` goes by the accepted requests alone, and not by the
 // State.
 fn follow(edit state: State, edit heard: List<Moment>, event: Event, name: Name, id: ReleaseId) {
   proved require has_streak_of(state, name, id, heard)
@@ -61,9 +62,10 @@ fn follow(edit state: State, edit heard: List<Moment>, event: Event, name: Name,
   }
 
   var draft = copy state
-  _ = match event.write {
-    :staff(command) => commands.run(edit draft, command, event.at, event.may_advance)
-    :kiosk(caller, call) => calls.run(edit draft, caller, call, event.at, event.may_advance)
+  match event.write {
+    :staff(command) => _ = commands.run(edit draft, command, event.at, event.may_advance)
+    :kiosk(caller, call) => _ = calls.run(edit draft, caller, call, event.at, event.may_advance)
+    :restart => rollout.advance(edit draft, event.at)
   } catch _ {
     return
   }

@@ -19,7 +19,12 @@ import ./talk
 claim never uses commands.run except [talk.handle_connection]
 claim never uses queries.run except [talk.handle_connection]
 claim never uses calls.run except [talk.save_call]
-claim never uses saved_state.Database.change except [talk.save_command, talk.save_call]
+
+claim never uses saved_state.Database.change except [
+  talk.save_command,
+  talk.save_call,
+  talk.resume_queue,
+]
 
 data Options is cli.Cli {
   listen: net.Address,  // where staff and kiosks connect
@@ -27,6 +32,7 @@ data Options is cli.Cli {
 }
 
 fn serve(address: net.Address, staff_tokens: config.Tokens) {
+  talk.resume_queue()
   has_listened = listener.serve(
     address.host,
     address.port,

@@ -1,5 +1,5 @@
-// Handles one connection. A write gets its reply only once it's safely on disk, and a read sees
-// only what's on disk.
+// Handles one connection, and makes every write. A write gets its reply only once it's safely on
+// disk, and a read sees only what's on disk.
 import error
 import net
 import tasks
@@ -12,6 +12,7 @@ import ./commands
 import ./protocol { Call, Command }
 import ./queries
 import ./rejection { Rejection }
+import ./rollout
 import ./sessions { KioskPass, Session }
 import ./state { database }
 
@@ -110,6 +111,16 @@ fn save_call(pass: KioskPass, call: Call, may_advance: Bool) -> Text {
     if call is :report(:failed, _) or state.must_revert(state.kiosk(name)) { tx.allow_when_full() }
     calls.run(edit state, name, call, tx.now, may_advance)
   })
+}
+
+// Starts a release that save_recall had to leave waiting. The server has to start even if this
+// fails, so that bad content can still be recalled.
+pub fn resume_queue() {
+  tasks.isolated(() => {
+    database.change(rules.no_caller(), (state, tx) => rollout.advance(edit state, tx.now))
+  }) catch e {
+    Log.line("can't start the next release: {e}")
+  }
 }
 
 pub fn send_goodbye(socket: net.Conn, reason: listener.EndReason) {

@@ -113,3 +113,6 @@ def resume_after(folder, recall):
 resume_after("withdrawn", ["fill", "WITHDRAW 1"])
 resume_after("reverted", ["POLL", "fill", "FAILED 1", "POLL", "APPLIED factory"])
 resume_after("away", ["POLL", "AWAY {}", "fill", "FAILED 1"])
+
+# A restart with no more memory still lets staff recall content.
+with_server("large", lambda: expect(staff, "WITHDRAW 3", "OK"))
