@@ -20,6 +20,7 @@ const max_line_size = 4_096
 
 pub const options: listener.Options = listener.Options {
   idle_timeout: 5m,
+  evict_when_full: :any_idle,  // Kiosks that stay connected mustn't keep out a recall.
   request_read_timeout: 30s,
   shutdown_timeout: 4s,
 }
