@@ -73,7 +73,7 @@ Proved, for requests that don't panic, and taking the store's tables on trust:
 - In any history of requests, a release only becomes good for a kiosk by that kiosk's HEALTHY for that release. Its accepted HEALTHY reports for it since its last APPLIED must leave no more than a quarter of the waiting period silent at a stretch. No other request, from anyone, starts or lengthens its streak.
 - A later wave has at most twice as many kiosks as have passed. Counting the passes is only tested.
 - No staff request runs until the library has accepted a staff token on that connection. Each call of a kiosk's is checked against the hash of its present token, and a refusal says only that they don't match. That leaves out timing.
-- A kiosk's call can't add, remove, describe or report for any other kiosk, change its own description, or queue a release. It can only withdraw the release that it was given, by FAILED.
+- A kiosk's call can't add, remove, describe or report for any other kiosk, change its own description, or queue a release. It can only withdraw the release that it was given, by FAILED, and not once that's live.
 
 Checked at run time on every change, and nothing is saved if a check fails:
 - When a first wave opens, and after each change to the fleet while it's open, its saved members cover every affected model and language, and each shared room that it touches has a kiosk in service outside it. It's proved that the check of the rooms means this, and that the check of a planned wave does. When they run is only tested.

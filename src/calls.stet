@@ -36,11 +36,14 @@ pub fn run(
       and kiosk.is_away == was.is_away
   }
 
-  // It can't queue a release, and can only withdraw the one that it was given, by failing.
+  // It can't queue a release, and can only withdraw the one that it was given, by failing. One
+  // broken kiosk can't take a live release from the others.
   claim if succeeds {
     every id: ReleaseId {
       effects.only_advances(old state, state, id)
-        or (call == :report(:failed, id) and (old state).kiosks.row(name)?.content == id)
+        or (call == :report(:failed, id)
+          and (old state).kiosks.row(name)?.content == id
+          and (old state).releases.row(id)?.status is not some(:live))
     }
   }
 
