@@ -70,7 +70,7 @@ Proved, for requests that don't panic, and taking the store's tables on trust:
 - An order only names a release whose saved lists allow the kiosk's model, language and room. While that release is rolling out, the kiosk also has to be in one of its waves. No write gives a kiosk any other release.
 - WITHDRAW withdraws any release, and a kiosk's FAILED withdraws the one it was given if that's rolling out. That the store then saves this is only tested.
 - A kiosk is told to revert just when its content has failed, been withdrawn or stopped suiting it, or it hasn't confirmed its last revert. Only its own APPLIED confirms one. Each time, it's sent to the last release on its record of passes that it may still run. Until that record holds 64, a release only leaves it by being withdrawn or failing on that kiosk. That the record is in order, and drops its oldest when it's full, is only tested.
-- In any history of requests, a release only becomes good for a kiosk by that kiosk's HEALTHY for that release. Its accepted HEALTHY reports for it since its last APPLIED must leave no more than a quarter of the waiting period silent at a stretch. No other request, from anyone, starts or lengthens its streak.
+- In any history of requests, a release only becomes good for a kiosk by that kiosk's HEALTHY for that release. Its accepted HEALTHY reports for it since its last APPLIED must span the whole waiting period, and leave no more than a quarter of it silent at a stretch. No other request, from anyone, starts or lengthens its streak.
 - A later wave has at most twice as many kiosks as have passed. Counting the passes is only tested.
 - No staff request runs until the library has accepted a staff token on that connection. Each call of a kiosk's is checked against the hash of its present token, and a refusal says only that they don't match. That leaves out timing.
 - A kiosk's call can't add, remove, describe or report for any other kiosk, change its own description, or queue a release. It can only withdraw the release that it was given, by FAILED, and not once that's live.

@@ -12,8 +12,8 @@ pub type Write = staff(Command) | kiosk(Name, Call) | restart
 pub data Event { write: Write, at: Moment, may_advance: Bool }
 
 // After any history, if a request makes a release good for a kiosk, then it's that kiosk's HEALTHY
-// for that release. And no moment of the waiting period before it was more than a quarter of that
-// period from another such report, sent since the kiosk's last APPLIED.
+// for that release. Such reports, since the kiosk's last APPLIED, go back a whole waiting period,
+// and no moment of that period was more than a quarter of it from one of them.
 pub fn only_reports_pass(
   history: [Event],
   last: Event,
@@ -38,9 +38,11 @@ pub fn only_reports_pass(
     state.releases.get(id) else return proof_only(had_passed or not has_passed(state, name, id))
 
   proof trial.silence_never_passes(heard, release.wait, moment)
+  proof trial.no_early_pass(heard, release.wait)
   proof_only(
     if has_passed(state, name, id) and not had_passed {
       last.write == :kiosk(name, :report(:healthy, id))
+        and trial.is_heard_a_period_before(heard, release.wait, last.at)
         and (if 0 <= (last.at - moment).micros() <= 1_000_000 * release.wait {
           trial.is_heard_soon_after(heard, release.wait, moment)
         })

@@ -41,6 +41,15 @@ pub proof fn silence_never_passes(reports: [Moment], wait: WaitSeconds, moment: 
   streak_has_no_silence(reports, wait, moment)
 }
 
+// If reports pass a trial, one of them came a whole waiting period before the last.
+pub proof fn no_early_pass(reports: [Moment], wait: WaitSeconds) {
+  claim if streak_after(reports, wait) is some(streak) and streak.has_passed(wait) {
+    is_heard_a_period_before(reports, wait, streak.latest)
+  }
+
+  streak_begins_with_report(reports, wait)
+}
+
 pub spec fn streak_after(reports: [Moment], wait: WaitSeconds) -> Streak? {
   last = reports.last() else return none
   extend(streak_after(reports[..reports.size - 1], wait), last, wait)
@@ -48,6 +57,16 @@ pub spec fn streak_after(reports: [Moment], wait: WaitSeconds) -> Streak? {
 
 pub spec fn is_heard_soon_after(reports: [Moment], wait: WaitSeconds, moment: Moment) -> Bool {
   any report in reports { 0 <= 4 * (report - moment).micros() <= 1_000_000 * wait }
+}
+
+pub spec fn is_heard_a_period_before(reports: [Moment], wait: WaitSeconds, end: Moment) -> Bool {
+  any report in reports { (end - report).micros() >= 1_000_000 * wait }
+}
+
+proof fn streak_begins_with_report(reports: [Moment], wait: WaitSeconds) {
+  claim if streak_after(reports, wait) is some(streak) { reports.has(streak.began) }
+
+  if reports.size > 0 { streak_begins_with_report(reports[..reports.size - 1], wait) }
 }
 
 proof fn streak_has_no_silence(reports: [Moment], wait: WaitSeconds, moment: Moment) {
