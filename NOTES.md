@@ -5,10 +5,17 @@
 - **Does "every affected model and language" mean every pairing of the two?** It's read as each model and each language. Covering every pairing would leave many more museums with no first wave.
 - **Does a failure after the last wave recall the release everywhere?** No, only that kiosk goes back. Otherwise one broken kiosk could undo the museum's releases one after another. Staff can still withdraw a finished release.
 - **How long does a wave wait for a silent kiosk?** Until it reports or staff act, since the update may be what silenced it.
+- **Should marking a silent kiosk away let a later wave move on?** It does, with no stand-in. If it was the last one, the release goes live, and a FAILED that it sends afterward recalls nobody else. Otherwise one dead kiosk could only be got past by WITHDRAW.
+- **Should a kiosk that has passed have to keep reporting until its wave ends?** It doesn't, so the next wave opens even if it has since gone dark. Otherwise kiosks that are switched off at different hours might never finish a wave.
+- **May a later wave take a whole room at once?** Yes, since the spec only protects the first. With two rooms of two kiosks, the second wave can be both kiosks of one room. Sparing a kiosk in every wave would take more waves.
+- **What if a room's spare fails during a first wave?** The wave goes on, so both screens are at risk until the spare has reverted. The alternative is to hold back that room's order.
+- **Does a withdrawal cover another release with the same digest?** No. If a release was split by model or language, and one part fails, staff have to withdraw the others. Otherwise content that failed on one model couldn't go to any.
+- **Is it enough that the search for a first wave may give up?** The release is then refused or `blocked`, and staff can split it. None of 3,300 random fleets made it give up, but a contrived one of 37 kiosks did, though it had a safe wave.
+- **Should each kiosk have a quota?** It has none. On a full disk, one that keeps sending FAILED and POLL uses up the reserve, which is about 1.3 MB or 10,000 calls, and then WITHDRAW is refused. One that keeps enough connections busy shuts out new callers. A quota could turn away a real FAILED.
 - **Does the server carry the content itself?** No. A release is a location and a SHA-256 digest, and each one replaces all of a kiosk's content.
 
 ## Rules that must always hold
-1. Silence never counts as a successful trial. A wave only opens after the kiosks before it have reported healthy throughout the waiting period.
+1. Silence never counts as a successful trial. A wave only opens after the kiosks before it have reported healthy throughout the waiting period, apart from any that staff have marked away.
 2. No kiosk is ever given a withdrawn release, however long it was gone.
 3. Every room with several kiosks keeps at least one out of the first wave.
 4. The first wave covers every affected model and language.

@@ -85,7 +85,7 @@ The rest is only tested:
 - Parsing and the wording of replies, and that no reply to a caller who has signed in depends on another's token.
 - That a safe first wave is found when there is one, that kiosks are offered their updates, and that the queue keeps moving. Random histories are compared with a separate record of the rules, and test/largest_fleet.py takes 5,000 kiosks through a rollout on the built server.
 - That confirmed writes survive crashes and power failures.
-- That WITHDRAW, FAILED and reverts get through when room is short. src/talk.tests fills a fake disk, and test/short_of_room.py fills the built server's memory. They can't once the disk's reserve is used up, or if the disk refuses every write.
+- That WITHDRAW, FAILED and reverts get through when room is short. src/talk.tests fills a fake disk, test/short_of_room.py fills the built server's memory, and test/many_connections.py takes all of its connections and leaves them idle. They can't if the disk refuses every write, if its reserve is used up, or if every connection is busy. One faulty kiosk can cause either of the last two.
 
 ## The code, in src/
 - **main**, **talk**, **sessions**, **tokens** and **protocol** take connections, sign callers in and parse their lines.

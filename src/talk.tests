@@ -31,7 +31,7 @@ test "a failure, a withdrawal and a revert are saved when the disk is full" {
     expect send(none, "ADD c touch en hall") == "full"
     expect (if is_failure { send(tester, "FAILED 1") } else { send(none, "WITHDRAW 1") }) == "OK"
 
-    // A kiosk that has nothing to revert can't use up the reserve.
+    // A kiosk that has nothing to revert doesn't draw on the reserve by polling.
     expect send(spare, "POLL") == "full"
     expect send(tester, "POLL") == "OK revert factory"
     expect send(tester, "APPLIED factory") == "OK"
