@@ -62,6 +62,23 @@ fn is_covering(state: State, id: ReleaseId) -> Bool {
   safety.covers_audience(state, audience, kiosk => kiosk.member_of == id and not kiosk.is_away)
 }
 
+// A wave that's already open may lose its spares, so this only looks at one that's opening.
+pub fn opens_no_whole_room(before: State, after: State) -> Bool {
+  after.releases.all_changes(before.releases, (id, was, now) => {
+    now?.status is not some(:rolling(_)) or now?.status == was?.status or leaves_spares(after, id)
+  })
+}
+
+fn leaves_spares(state: State, id: ReleaseId) -> Bool {
+  serving = state.kiosks.all().to_list().filter(((_, kiosk)) => not kiosk.is_away)
+  spares = serving.filter(((_, kiosk)) => kiosk.member_of != id or kiosk.good.has(id))
+  spared = Set.of(spares.map(((_, kiosk)) => kiosk.profile.room))
+  last_in = Map.of(serving, ((name, kiosk)) => (kiosk.profile.room, name))
+  serving.all(((name, kiosk)) => {
+    spared.has(kiosk.profile.room) or last_in.get(kiosk.profile.room) == name
+  })
+}
+
 // A member that left, or changed its room, could be taken for a spare while it runs the release.
 pub fn keeps_members(before: State, after: State) -> Bool {
   after.kiosks.all_changes(before.kiosks, (_, was, now) => {

@@ -6,6 +6,7 @@ const spring = ReleaseId(1)
 const summer = ReleaseId(2)
 
 const unsafe_wave = "a first wave covers everything and spares each shared room"
+const whole_room = "no wave opens with all of a room's several kiosks in service"
 const lost_member = "a kiosk keeps its place in a wave until the rollout ends"
 const bad_member = "a kiosk only joins a wave that's for it, as that opens"
 
@@ -64,6 +65,26 @@ test "an open first wave can't miss a new model or language" {
   museum = gallery()
   kiosk = Kiosk { ..museum.state.kiosk("b"), profile }
   expect museum.rule_broken_by(state => state.kiosks.put("f", kiosk)) == unsafe_wave
+}
+
+test "a later wave can't open with all of a room's several kiosks in service" {
+  var museum = gallery()
+  for _ in 0..2 { _ = museum.pass_wave() }
+  for name in ["f", "g", "h"] { _ = museum.staff("ADD {name} m en cave") }
+  _ = museum.staff("AWAY h")
+  expect museum.waiting() == "d"
+  expect museum.rule_broken_by(state => open_fourth(edit state, ["f"])) is none
+  expect museum.rule_broken_by(state => open_fourth(edit state, ["f", "g"])) == whole_room
+
+  _ = museum.staff("AWAY g")
+  expect museum.rule_broken_by(state => open_fourth(edit state, ["f"])) is none
+}
+
+// Ends spring's third wave, which is `d`, and opens another.
+fn open_fourth(edit state: State, names: [Name]) {
+  state.edit_kiosk("d", kiosk => { kiosk.is_away = true })
+  state.set_status(spring, :rolling(4))
+  enlist(edit state, names, spring)
 }
 
 test "a member can't leave its wave or its room" {

@@ -81,6 +81,9 @@ pub State is saved_state.Stored {
     is_safe = saved_waves.keeps_first_wave_safe(before, after)
     tx.guard_rule("a first wave covers everything and spares each shared room", is_safe)
 
+    is_spared = saved_waves.opens_no_whole_room(before, after)
+    tx.guard_rule("no wave opens with all of a room's several kiosks in service", is_spared)
+
     is_kept = saved_waves.keeps_members(before, after)
     tx.guard_rule("a kiosk keeps its place in a wave until the rollout ends", is_kept)
 
