@@ -119,7 +119,7 @@ fn collect(edit state: State, name: Name) -> Order {
       and state.kiosks.row(name)?.stage is some(:reverting)
   }
 
-  order = orders.next_order(state, state.kiosk(name))
+  order = orders.next_order(state, name, state.kiosk(name))
   stage: Stage = match order.action {
     :keep => return order
     :install => :installing

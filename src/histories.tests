@@ -1,6 +1,7 @@
 // Runs random histories, and holds the server to the rules in NOTES.md. The Observer keeps its own
 // record of what was said, and judges the replies by that.
 import ./museum { Museum }
+import ./names { content_name }
 
 type Seat = Int where 0 <= it <= 5
 type Kind = Int where 0 <= it <= 1
@@ -31,6 +32,7 @@ data Screen {
   is_away: Bool = false,
   given: Text = "factory",
   has_failed: Bool = false,
+  is_reverting: Bool = false,
   reports: List<Moment> = [],  // The healthy ones since it last applied anything.
   passed: List<Text> = [],
 }
@@ -114,6 +116,38 @@ fn Observer.suits(edit self, id: Str, place: Place) -> Bool {
   ].all(((key, name)) => line.words().all(word => not word.starts_with(key) or word.contains(name)))
 }
 
+fn Observer.rolling(edit self) -> Text? {
+  ["OK", "rolling", _, release, ..] =
+    @museum.staff("STATUS").words().list().map(word => copy word)[..] else return none
+  copy release.trim_prefix("release=")
+}
+
+fn Observer.is_due_revert(edit self, screen: Screen) -> Bool {
+  screen.has_failed
+    or screen.is_reverting
+    or @withdrawn.has(screen.given)
+    or (screen.given != "factory" and not @suits(screen.given, screen.place))
+}
+
+fn Observer.neighbors_in_service(self, name: Str) -> List<Text> {
+  room = @screens.get(name)?.place.room
+  @screens.keys().filter(other => {
+    other != name and @screens.get(other) is some(it) and it.place.room == room and not it.is_away
+  })
+}
+
+// Whether the kiosk has neighbors in service, and none of them is steady.
+fn Observer.is_uncovered(edit self, name: Str) -> Bool {
+  neighbors = @neighbors_in_service(name)
+  for neighbor in neighbors {
+    screen = copy @screen(neighbor)
+    is_on_trial = not screen.passed.has(screen.given) and screen.given == @rolling()
+    if not is_on_trial and not @is_due_revert(screen) { return false }
+  }
+
+  not neighbors.is_empty()
+}
+
 fn Observer.poll(edit self, name: Str) {
   order = @museum.poll(name)
   content: Text = order.words().list()[1]
@@ -130,13 +164,18 @@ fn Observer.poll(edit self, name: Str) {
   }
 
   if content.to_int() is some(id) { expect @targets[id - 1].includes(screen.place) }
+  if content == @rolling() and content != screen.given { expect not @is_uncovered(name) }
+  @screen(name).is_reverting = order.starts_with("revert")
   @screen(name).given = content
   @screen(name).has_failed = false
 }
 
 fn Observer.applied(edit self, name: Str) {
   given = copy @screen(name).given
-  if @museum.call(name, "APPLIED {given}") == "OK" { @screen(name).reports.clear() }
+  if @museum.call(name, "APPLIED {given}") == "OK" {
+    @screen(name).reports.clear()
+    @screen(name).is_reverting = false
+  }
 }
 
 fn Observer.healthy(edit self, name: Str) {
@@ -181,15 +220,28 @@ fn Observer.finish(edit self) {
   expect status == "OK idle" or status.starts_with("OK blocked")
 }
 
-// Finds who is in the open waves by polling every kiosk in a copy of the museum.
+// Whether the kiosk would be told to run a release, if it were the next to call.
+fn Observer.is_offered(self, name: Str, id: Str) -> Bool {
+  var probe = copy @museum
+  if probe.poll(name).starts_with("revert") { _ = probe.apply(name) }
+  probe.poll(name).ends_with(" {id}")
+}
+
+fn Observer.is_member(self, name: Str, id: Str) -> Bool {
+  content_name(@museum.state.kiosk(name).member_of) == id
+}
+
+// The release is offered to just the kiosks in its waves, apart from those that have to wait.
 fn Observer.check_waves(edit self) {
   ["OK", "rolling", wave, release, ..] =
     @museum.staff("STATUS").words().list().map(word => copy word)[..] else return
   id = release.trim_prefix("release=")
-  var probe = copy @museum, inside = List<Screen>(), outside = List<Screen>()
-  for name, screen in @screens {
-    if probe.poll(name).starts_with("revert") { _ = probe.apply(name) }
-    if probe.poll(name).ends_with(" {id}") { inside.push(screen) } else { outside.push(screen) }
+  var inside = List<Screen>(), outside = List<Screen>()
+  for name, screen in copy @screens {
+    is_member = @is_member(name, id)
+    is_free = is_member and (screen.given == id or not @is_uncovered(name))
+    expect @is_offered(name, id) == is_free
+    if is_member { inside.push(screen) } else { outside.push(screen) }
   }
 
   added = inside.size - replace(edit @reached, inside.size)

@@ -1,7 +1,8 @@
 // Decides what a kiosk should run. That's worked out afresh at each call, and never queued for the
 // kiosk, so there's no old order for it to find after an absence.
 import ./kiosks { Kiosk }
-import ./names { ReleaseId }
+import ./names { Name, ReleaseId }
+import ./neighbors
 import ./releases
 import ./state { State }
 
@@ -9,7 +10,7 @@ pub type Action = install | revert | keep
 
 pub data Order { action: Action, content: ReleaseId? }
 
-pub fn next_order(state: State, kiosk: Kiosk) -> Order {
+pub fn next_order(state: State, name: Name, kiosk: Kiosk) -> Order {
   // Whatever the kiosk has missed, it's never told to run a withdrawn release.
   claim not is_withdrawn(state, result.content)
 
@@ -26,7 +27,10 @@ pub fn next_order(state: State, kiosk: Kiosk) -> Order {
     return Order { action: :revert, content: state.good_releases(kiosk).last() }
   }
 
-  if newer_release(state, kiosk) is some(id) { return Order { action: :install, content: id } }
+  if newer_release(state, name, kiosk) is some(id) {
+    return Order { action: :install, content: id }
+  }
+
   Order {
     action: if kiosk.stage is :installing { :install } else { :keep },
     content: kiosk.content,
@@ -34,11 +38,14 @@ pub fn next_order(state: State, kiosk: Kiosk) -> Order {
 }
 
 // Each release replaces all of a kiosk's content, so it goes straight to the newest that it may
-// run.
-fn newer_release(state: State, kiosk: Kiosk) -> ReleaseId? {
+// run. If it has to wait for the one that's rolling out, it can still have a live one.
+fn newer_release(state: State, name: Name, kiosk: Kiosk) -> ReleaseId? {
   floor = max(kiosk.content else ReleaseId(0), kiosk.failed_through)
   for row in state.releases.all().after(floor).reversed() {
-    if state.may_run(kiosk, row.key()) { return row.key() }
+    id = row.key()
+    if not state.may_run(kiosk, id) { continue }
+    if state.is_rolling(id) and neighbors.lacks_cover(state, name, kiosk) { continue }
+    return id
   }
 
   none

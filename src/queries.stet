@@ -1,6 +1,7 @@
 // The staff's commands that only read.
 import ./kiosks { Kiosk, Profile }
 import ./names { content_name, Name, ReleaseId }
+import ./neighbors
 import ./protocol { Query }
 import ./releases { Release, Selection }
 import ./state { State }
@@ -27,7 +28,8 @@ pub fn run(state: State, query: Query) -> Text {
 fn status(state: State) -> Text {
   rolling = state.rolling()
   fleet = state.kiosks.all().values()
-  waiting = fleet.count(kiosk => state.is_waiting_for(kiosk, rolling))
+  stalled = neighbors.stalled_rooms(state, rolling)
+  waiting = fleet.count(kiosk => is_awaited(state, kiosk, rolling, stalled))
   if rolling is some(id) {
     passed = fleet.count(kiosk => kiosk.has_passed(id))
     return "{state.release(id).status.describe()} release={id} passed={passed} waiting={waiting}"
@@ -36,6 +38,11 @@ fn status(state: State) -> Text {
   if waiting > 0 { return "reverting waiting={waiting}" }
   id = state.head_of_queue() else return "idle"
   "blocked release={id}"
+}
+
+// A kiosk that's held back is shown with its neighbors in service, since they're the cause.
+fn is_awaited(state: State, kiosk: Kiosk, rolling: ReleaseId?, stalled: Set<Name>) -> Bool {
+  state.is_waiting_for(kiosk, rolling) or (not kiosk.is_away and stalled.has(kiosk.profile.room))
 }
 
 fn listing(lines: [Text]) -> Text {
@@ -64,9 +71,10 @@ fn kiosk_line(state: State, name: Name, kiosk: Kiosk) -> Text {
 fn waiting_lines(state: State, after: Name?) -> List<Text> {
   var lines = List<Text>()
   rolling = state.rolling()
+  stalled = neighbors.stalled_rooms(state, rolling)
   for row in state.kiosks.all().after(after else "") {
     if lines.size == page_size { break }
-    if state.is_waiting_for(row.value(), rolling) {
+    if is_awaited(state, row.value(), rolling, stalled) {
       lines.push(kiosk_line(state, row.key(), row.value()))
     }
   }

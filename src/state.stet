@@ -118,6 +118,10 @@ pub fn State.rolling(self) -> ReleaseId? {
   if @release(id).status is :rolling(_) { id } else { none }
 }
 
+pub fn State.is_rolling(self, id: ReleaseId) -> Bool {
+  @releases.read(id, release => release.status is :rolling(_)) == true
+}
+
 // Whether a release may be given to a kiosk.
 pub fn State.may_run(self, kiosk: Kiosk, id: ReleaseId) -> Bool {
   // This runs for every kiosk in a scan, so it avoids copying the release's audience.
