@@ -42,8 +42,8 @@ data Observer {
   screens: Map<Text, Screen> = Map(),
   targets: List<Target> = [],
   withdrawn: Set<Text> = Set(),
-  wave: Text = "",   // The wave that was open at the last check,
-  reached: Int = 0,  // and how many kiosks the release had reached.
+  wave: Text = "",           // The wave that was open at the last check,
+  reached: List<Text> = [],  // and the kiosks that the release had reached.
 }
 
 fn Place.words(self) -> Text { "m{@model} l{@language} r{@room}" }
@@ -88,7 +88,10 @@ fn Observer.run(edit self, step: Step) {
     :healthy(seat) => if @screens.has("k{seat}") { @healthy("k{seat}") }
     :failed(seat) => if @screens.has("k{seat}") { @failed("k{seat}") }
     :pass(seat) => if @screens.has("k{seat}") { @pass("k{seat}") }
-    :pass_wave => for name in @museum.names("WAITING") { @pass(name) }
+    :pass_wave => for name in @museum.names("WAITING") {
+      @pass(name)
+      @check_waves()
+    }
     :finish => @finish()
     :sleep(seconds) => @museum.now += 1s * seconds
   }
@@ -244,16 +247,53 @@ fn Observer.check_waves(edit self) {
     if is_member { inside.push(screen) } else { outside.push(screen) }
   }
 
-  added = inside.size - replace(edit @reached, inside.size)
+  members = @screens.keys().filter(name => @is_member(name, id))
+  @check_waiting(id, members)
+  earlier = replace(edit @reached, members)
   is_new = replace(edit @wave, wave) != wave
   if wave != "wave=1" {
-    passed = @screens.count((_, screen) => screen.passed.has(id))
-    expect if is_new { 1 <= added <= 2 * passed } else { added == 0 }
+    joined = members.filter(name => not earlier.has(name))
+    expect members.size == earlier.size + joined.size
+    expect joined.is_empty() != is_new
+    if is_new { @check_later_wave(id, earlier, joined) }
     return
   }
 
   target = @targets[(id.to_int() else panic("that isn't an id")) - 1]
   expect is_safe_first_wave(target, inside, outside)
+}
+
+// A later wave takes no whole room, and is as large as it can be without doing so.
+fn Observer.check_later_wave(edit self, id: Str, earlier: [Text], joined: [Text]) {
+  var allowed = 0
+  for room in 0..=2 {
+    var in_service = 0, in_need = 0, taken = 0
+    for name, screen in copy @screens {
+      if screen.place.room != room or screen.is_away { continue }
+      in_service += 1
+      if not earlier.has(name) and @suits(id, screen.place) { in_need += 1 }
+      if joined.has(name) { taken += 1 }
+    }
+
+    expect in_service < 2 or taken < in_service
+    allowed += if in_service < 2 { in_need } else { min(in_need, in_service - 1) }
+  }
+
+  expect joined.size == min(allowed, 2 * @screens.count((_, screen) => screen.passed.has(id)))
+}
+
+// Staff see each member in service that hasn't passed, and the neighbors of one that has to wait.
+fn Observer.check_waiting(edit self, id: Str, members: [Text]) {
+  var expected = Set<Text>()
+  for name in members {
+    screen = copy @screen(name)
+    if screen.is_away or screen.passed.has(id) { continue }
+    expected.add(name)
+    if screen.given != id and @is_uncovered(name) { expected.extend(@neighbors_in_service(name)) }
+  }
+
+  expect @museum.names("WAITING") == expected.keys().sorted()
+  expect @museum.staff("STATUS").ends_with(" waiting={expected.size}")
 }
 
 // The queue may only be blocked if no set of kiosks would make a safe first wave.
@@ -299,4 +339,43 @@ test "no history breaks a rule" (places: [Place; 5], steps: Steps) {
   for step in [Step.queue(:everyone), :finish, :queue(:everyone)] { observer.run(step) }
   for step in steps { observer.run(step) }
   observer.finish()
+}
+
+type Upsets = List<Upset> where it.size <= 20
+type Upset = away(Seat) | back(Seat) | poll(Seat) | break_down(Seat) | pass(Seat)
+
+// Nothing here withdraws the release, so it has to get through to everyone.
+test "a release that has started becomes live once every kiosk in service behaves" (
+  rooms: [Room; 6],
+  upsets: Upsets,
+) {
+  set_time_limit(120s)
+  var observer = Observer {}
+  for seat, room in rooms {
+    observer.run(:add(seat, Place { model: 0, language: 0, room }))
+  }
+
+  observer.run(:queue(:everyone))
+  for upset in upsets {
+    match upset {
+      :away(seat) => observer.run(:away(seat))
+      :back(seat) => observer.run(:back(seat))
+      :poll(seat) => observer.run(:poll(seat))
+      :pass(seat) => observer.run(:pass(seat))
+      :break_down(seat) => if observer.screen("k{seat}").given == "factory" {
+        observer.run(:failed(seat))
+      }
+    }
+  }
+
+  // One round confirms the reverts, and in each of the others a kiosk passes. Those that are away
+  // stay silent, and the rest call in whatever WAITING says.
+  for _ in 0..=rooms.size {
+    for seat in 0..rooms.size {
+      if not observer.screen("k{seat}").is_away { observer.run(:pass(seat)) }
+    }
+  }
+
+  expect observer.museum.staff("RELEASES").contains(" live ")
+  expect observer.screens.all((_, screen) => screen.is_away or screen.passed.has("1"))
 }

@@ -257,6 +257,36 @@ test "kiosks that pass at once open just one wave" {
   })
 }
 
+test "a kiosk is still held back after a restart" {
+  with_server(() => {
+    tokens = start_rollout(["east", "west"])
+    expect send("west", "FAILED factory") == "OK"
+    for _ in 0..2 {
+      expect send("east", "POLL") == "OK keep factory"
+      expect send("staff", "WAITING").lines().map(line => line.cut(' ').0) == ["OK", "east", "west"]
+      expect send("staff", "STATUS") == "OK rolling wave=1 release=1 passed=0 waiting=2"
+      power_loss()
+      start([])
+      reconnect(tokens)
+    }
+
+    expect send("west", "POLL") == "OK revert factory"
+    expect send("east", "POLL") == "OK keep factory"
+    expect send("west", "APPLIED factory") == "OK"
+    expect send("east", "POLL") == install
+  })
+}
+
+test "of a room's last two kiosks that poll at once, just one is told to install" {
+  with_server(() => {
+    _ = start_rollout(["a", "b", "c"])
+    pass("a")
+    expect send("staff", "AWAY a") == "OK"
+    orders = simulate(only: [], () => tasks.all(() => send("b", "POLL"), () => send("c", "POLL")))
+    expect orders == (install, "OK keep factory") or orders == ("OK keep factory", install)
+  })
+}
+
 test "a kiosk that polls as another fails ends up without the release" {
   with_server(() => {
     _ = start_rollout(["a", "b"])

@@ -48,6 +48,17 @@ test "a kiosk waits for the release while its only neighbor in service is on tri
   expect museum.staff("STATUS") == "OK rolling wave=2 release=1 passed=2 waiting=1"
 }
 
+test "a saved wave that has a whole room in it goes on, a kiosk at a time" {
+  var museum = Museum.of(["door touch en lobby", "east touch en atrium", "west touch en atrium"])
+  _ = museum.queue("spring")
+  museum.pass("door")
+  museum.state.edit_kiosk("west", kiosk => { kiosk.member_of = ReleaseId(1) })
+  expect museum.poll("west") == "install 1"
+  expect museum.poll("east") == "keep factory"
+  for name in ["west", "east"] { museum.pass(name) }
+  expect museum.staff("STATUS") == "OK idle"
+}
+
 test "a kiosk that waited doesn't count as updated" {
   var museum = atrium()
   _ = museum.call("west", "FAILED factory")
