@@ -1,5 +1,6 @@
 #!/usr/bin/env python3
 # Runs the built server with the largest fleet: a whole rollout, a failed one, a kill, and the reverts.
+# Then the whole fleet shares a room, where all but the first wave fail.
 import asyncio
 import os
 import subprocess
@@ -112,6 +113,27 @@ async def after_the_kill(updated):
         await ann.expect("STATUS", "OK idle")
 
 
+async def in_one_room():
+    async with staff() as ann:
+        for name in tokens:
+            await ann.expect(f"DESCRIBE {name} model0 language0 room0", "OK")
+        await ann.expect(f"RELEASE third /r3 {DIGEST} 2", "OK 3")
+        [tester] = await ann.waiting()
+        others = sorted(tokens.keys() - {tester})
+        await for_each_kiosk(others, lambda kiosk: kiosk.expect("FAILED 1", "OK"))
+
+        began = time.monotonic()
+        await for_each_kiosk([tester], lambda kiosk: obey(kiosk, "keep", 1))
+        await ann.expect("STATUS", f"OK rolling wave=1 release=3 passed=0 waiting={KIOSKS}")
+        assert await ann.waiting() == sorted(tokens)
+        print(f"holding a kiosk back and listing its neighbors took {time.monotonic() - began:.1f} s")
+
+        await for_each_kiosk(others[-1:], lambda kiosk: kiosk.expect("POLL", "OK revert factory"))
+        await for_each_kiosk(others[-1:], lambda kiosk: kiosk.expect("APPLIED factory", "OK"))
+        assert await ann.waiting() == [tester]
+        await for_each_kiosk([tester], lambda kiosk: obey(kiosk, "install", 3))
+
+
 server = start_server()
 try:
     updated = asyncio.run(asyncio.wait_for(before_the_kill(), 240))
@@ -119,6 +141,7 @@ try:
     server.wait()
     server = start_server()
     asyncio.run(asyncio.wait_for(after_the_kill(updated), 120))
+    asyncio.run(asyncio.wait_for(in_one_room(), 120))
     server.terminate()
     assert server.wait(20) == 0
 finally:
