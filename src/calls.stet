@@ -54,6 +54,7 @@ pub fn run(
     succeeds and orders.is_withdrawn(state, id)
   }
 
+  claim if succeeds { effects.spares_last_screen(old state, state, name) }
   claim if succeeds { effects.moves_stage(old state, state, name, call) }
   claim if succeeds {
     every id: ReleaseId { effects.moves_trial(old state, state, name, call, now, id) }
@@ -73,6 +74,7 @@ pub fn run(
 }
 
 fn record(edit state: State, name: Name, call: Call, now: Moment) -> Outcome {
+  claim if succeeds { effects.spares_last_screen(old state, state, name) }
   claim if succeeds { effects.moves_stage(old state, state, name, call) }
   claim if succeeds {
     every id: ReleaseId { effects.moves_trial(old state, state, name, call, now, id) }

@@ -1,6 +1,7 @@
 // Terms for claims about what a request changes, and what it leaves alone.
 import ./kiosks { Kiosk }
 import ./names { Name, ReleaseId }
+import ./neighbors
 import ./orders
 import ./protocol { Call }
 import ./state { State }
@@ -71,6 +72,15 @@ pub spec fn keeps_good(before: State, after: State, name: Name, call: Call, id: 
   kiosk = after.kiosks.row(name) else return false
   if was.good.has(id) and not kiosk.good.has(id) {
     orders.is_withdrawn(before, id) or call == :report(:failed, id) or was.good.size >= 64
+  }
+}
+
+// The kiosk wasn't first sent a release that's rolling out while it was its room's last screen.
+pub spec fn spares_last_screen(before: State, after: State, name: Name) -> Bool {
+  was = before.kiosks.row(name) else return false
+  kiosk = after.kiosks.row(name) else return false
+  if kiosk.content is some(id) and orders.is_new_to(was, id) and orders.is_rolling(before, id) {
+    not neighbors.is_last_screen(before, name, was.profile.room)
   }
 }
 

@@ -23,6 +23,22 @@ pub fn next_order(state: State, name: Name, kiosk: Kiosk) -> Order {
     result.content == kiosk.good.last_where(id => is_usable(state, kiosk, id))
   }
 
+  // A room's last working screen isn't put on trial.
+  claim if result.content is some(id) and is_new_to(kiosk, id) and is_rolling(state, id) {
+    not neighbors.is_last_screen(state, name, kiosk.profile.room)
+  }
+
+  // Nothing else holds an update back, and nothing takes back an order.
+  claim every id: ReleaseId {
+    if not is_due_revert(state, kiosk) and is_on_offer(state, name, kiosk, id) {
+      result.action is :install and result.content is some(given) and given >= id
+    }
+  }
+
+  claim if not is_due_revert(state, kiosk) and kiosk.content is some(id) {
+    result.content is some(given) and given >= id
+  }
+
   if state.must_revert(kiosk) {
     return Order { action: :revert, content: state.good_releases(kiosk).last() }
   }
@@ -40,8 +56,16 @@ pub fn next_order(state: State, name: Name, kiosk: Kiosk) -> Order {
 // Each release replaces all of a kiosk's content, so it goes straight to the newest that it may
 // run. If it has to wait for the one that's rolling out, it can still have a live one.
 fn newer_release(state: State, name: Name, kiosk: Kiosk) -> ReleaseId? {
+  claim every id: ReleaseId {
+    if is_on_offer(state, name, kiosk, id) { result is some(given) and given >= id }
+  }
+
   floor = max(kiosk.content else ReleaseId(0), kiosk.failed_through)
   for row in state.releases.all().after(floor).reversed() {
+    invariant every later: ReleaseId {
+      if is_on_offer(state, name, kiosk, later) { _rest.rows_left().has(later) }
+    }
+
     id = row.key()
     if not state.may_run(kiosk, id) { continue }
     if state.is_rolling(id) and neighbors.lacks_cover(state, name, kiosk) { continue }
@@ -53,6 +77,22 @@ fn newer_release(state: State, name: Name, kiosk: Kiosk) -> ReleaseId? {
 
 pub spec fn is_withdrawn(state: State, content: ReleaseId?) -> Bool {
   content is some(id) and state.releases.row(id)?.status is some(:withdrawn(_))
+}
+
+pub spec fn is_rolling(state: State, id: ReleaseId) -> Bool {
+  state.releases.row(id)?.status is some(:rolling(_))
+}
+
+pub spec fn is_new_to(kiosk: Kiosk, id: ReleaseId) -> Bool {
+  kiosk.content != id and not kiosk.good.has(id)
+}
+
+// The release would be an update for the kiosk, and the kiosk doesn't have to wait for it.
+spec fn is_on_offer(state: State, name: Name, kiosk: Kiosk, id: ReleaseId) -> Bool {
+  is_usable(state, kiosk, id)
+    and id > (kiosk.content else ReleaseId(0))
+    and id > kiosk.failed_through
+    and not (is_rolling(state, id) and neighbors.is_last_screen(state, name, kiosk.profile.room))
 }
 
 // A revert is still due once it has been collected, until the kiosk confirms it.

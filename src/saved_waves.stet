@@ -70,12 +70,45 @@ pub fn opens_no_whole_room(before: State, after: State) -> Bool {
 }
 
 fn leaves_spares(state: State, id: ReleaseId) -> Bool {
-  serving = state.kiosks.all().to_list().filter(((_, kiosk)) => not kiosk.is_away)
-  spares = serving.filter(((_, kiosk)) => kiosk.member_of != id or kiosk.good.has(id))
+  // If two kiosks in service share a room, one there is in service and isn't on trial or due for
+  // it.
+  claim if result {
+    every (name, kiosk) in state.kiosks.entries() {
+      every (other, neighbor) in state.kiosks.entries() {
+        if other != name
+            and neighbor.profile.room == kiosk.profile.room
+            and not kiosk.is_away
+            and not neighbor.is_away {
+          any (_, spare) in state.kiosks.entries() {
+            spare.profile.room == kiosk.profile.room
+              and not spare.is_away
+              and (spare.member_of != id or spare.good.has(id))
+          }
+        }
+      }
+    }
+  }
+
+  fleet = state.kiosks.all().to_list()
+  serving = fleet.filter(((_, kiosk)) => not kiosk.is_away)
+  spares = fleet.filter(((_, kiosk)) => {
+    not kiosk.is_away and (kiosk.member_of != id or kiosk.good.has(id))
+  })
+
   spared = Set.of(spares.map(((_, kiosk)) => kiosk.profile.room))
+  prove every room in spared {
+    any (_, spare) in state.kiosks.entries() {
+      spare.profile.room == room
+        and not spare.is_away
+        and (spare.member_of != id or spare.good.has(id))
+    }
+  }
+
+  // A room has only one kiosk in service if every one there is its last.
   last_in = Map.of(serving, ((name, kiosk)) => (kiosk.profile.room, name))
-  serving.all(((name, kiosk)) => {
-    spared.has(kiosk.profile.room) or last_in.get(kiosk.profile.room) == name
+  fleet.all(((name, kiosk)) => {
+    room = kiosk.profile.room
+    kiosk.is_away or spared.has(room) or last_in.get(room) == name
   })
 }
 
