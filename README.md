@@ -1,7 +1,9 @@
 # Kiosk Update Waves
 A TCP queue that releases content updates to museum kiosks in widening waves.
 
-Staff describe each kiosk and queue releases. A release starts with a small first wave that covers every affected model and language, and leaves a kiosk out in each room that has several. When every kiosk in a wave has stayed healthy for the waiting period, a wider one opens. If one fails, the release is withdrawn, and each kiosk that took it is sent back to its own last good release.
+Staff describe each kiosk and queue releases. A release starts with a small first wave that covers every affected model and language, and leaves a kiosk out in each room that has several. When every kiosk in a wave has stayed healthy for the waiting period, the next one opens, which also leaves a kiosk out in each room that has several in service. If one fails, the release is withdrawn, and each kiosk that took it is sent back to its own last good release.
+
+A kiosk in a wave isn't sent the release while its room has other kiosks in service and none of those is *steady*. A kiosk is steady unless its stage is `failed`, `recalled` or `reverting`, or it has been sent the release that's rolling out and hasn't passed it.
 
 ## Running it
 `stet build` writes the server to tmp/main. Give each member of staff a token of 16 random bytes:
@@ -51,6 +53,8 @@ A listing is `OK n` and then n lines, at most 100. For the next page, pass the f
 
 If a wave is stuck, WAITING shows the silent kiosks. Go and look at them, and then send WITHDRAW if the update is to blame, or AWAY if it isn't.
 
+If a kiosk in service is held back for want of a steady neighbor, WAITING also lists its neighbors in service, and STATUS counts them. Get one of them working, or take them out of service. A first wave's last spare can't be marked AWAY, but it can be retired if that leaves the room one kiosk.
+
 ### Kiosks
 `content` is a release's id, or `factory` for what the kiosk came with.
 
@@ -68,6 +72,8 @@ Poll every minute or so, and after `ERR stale`.
 Proved, for requests that don't panic, and taking the store's tables on trust:
 - The order that POLL collects never names a withdrawn release, and no request can undo a withdrawal.
 - An order only names a release whose saved lists allow the kiosk's model, language and room. While that release is rolling out, the kiosk also has to be in one of its waves. No write gives a kiosk any other release.
+- No request first sends a kiosk a release that's rolling out while it has neighbors in service and none of them is steady.
+- Unless a kiosk is due a revert, the order that's worked out for it is never for older content than it was last sent. If there's a release that it may run, newer than that and than any that has failed on it, and the rule above doesn't hold it back, the order is to install that release or a newer one. That POLL then replies with this order is only tested.
 - WITHDRAW withdraws any release, and a kiosk's FAILED withdraws the one it was given if that's rolling out. That the store then saves this is only tested.
 - A kiosk is told to revert just when its content has failed, been withdrawn or stopped suiting it, or it hasn't confirmed its last revert. Only its own APPLIED confirms one. Each time, it's sent to the last release on its record of passes that it may still run. Until that record holds 64, a release only leaves it by being withdrawn or failing on that kiosk. That the record is in order, and drops its oldest when it's full, is only tested.
 - In any history of requests, a release only becomes good for a kiosk by that kiosk's HEALTHY for that release. Its accepted HEALTHY reports for it since its last APPLIED must span the whole waiting period, and leave no more than a quarter of it silent at a stretch. No other request, from anyone, starts or lengthens its streak.
@@ -77,19 +83,20 @@ Proved, for requests that don't panic, and taking the store's tables on trust:
 
 Checked at run time on every change, and nothing is saved if a check fails:
 - When a first wave opens, and after each change to the fleet while it's open, its saved members cover every affected model and language, and each shared room that it touches has a kiosk in service outside it. It's proved that the check of the rooms means this, and that the check of a planned wave does. When they run is only tested.
+- When any wave opens, each room with several kiosks in service has one in service that's in no wave or has passed. It's proved that the check of the rooms means this. When it runs is only tested.
 - A kiosk only joins a wave of a release that's for it, and stays there, with the same description, until the rollout ends.
 - A release only spreads once each kiosk in its waves has passed or been marked away. It leaves its first wave only when every affected model and language has passed, and no failure of it can be saved while it goes on rolling out.
 - Releases roll out one at a time, in order. Their content and waiting period never change, and who they're for can only shrink.
 
 The rest is only tested:
 - Parsing and the wording of replies, and that no reply to a caller who has signed in depends on another's token.
-- That a safe first wave is found when there is one, that kiosks are offered their updates, and that the queue keeps moving. Random histories are compared with a separate record of the rules, and test/largest_fleet.py takes 5,000 kiosks through a rollout on the built server.
+- That a safe first wave is found when there is one, that a later wave is as large as it may be, who WAITING lists, and that the queue keeps moving, so that a release that has started becomes live if every kiosk in service behaves. Random histories are compared with a separate record of the rules, and test/largest_fleet.py takes 5,000 kiosks through a rollout on the built server.
 - That confirmed writes survive crashes and power failures.
-- That WITHDRAW, FAILED and reverts get through when room is short. src/talk.tests fills a fake disk, test/short_of_room.py fills the built server's memory, and test/many_connections.py takes all of its connections and leaves them idle. They can't if the disk refuses every write, if its reserve is used up, or if every connection is busy. One faulty kiosk can cause either of the last two.
+- That WITHDRAW, FAILED and reverts get through when room is short. src/talk.tests fills a fake disk, test/short_of_room.py fills the built server's memory, and test/many_connections.py takes all of its connections and leaves them idle. They can't if the disk refuses every write, if its reserve is used up, or if every connection is busy. Kiosks have no quota, so one faulty kiosk can cause either of the last two. The reserve is about 1.3 MB, or some 10,000 calls.
 
 ## The code, in src/
 - **main**, **talk**, **sessions**, **tokens** and **protocol** take connections, sign callers in and parse their lines.
-- **commands**, **fleet** and **queries** serve staff. **calls** serves kiosks, and **orders** decides what each should run.
+- **commands**, **fleet** and **queries** serve staff. **calls** serves kiosks, and **orders** decides what each should run. **neighbors** says when one has to wait for its room's sake.
 - **rollout** moves the queue along, with waves from **first_wave**, **wave_search** and **later_waves**.
 - **state** holds the saved **kiosks** and **releases**, and **safety** and **saved_waves** have the rules for every change. **trial** judges healthy reports.
 - **effects** and **evidence** are only for proofs: what each request may change, and what it takes to pass a trial.
