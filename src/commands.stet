@@ -39,6 +39,10 @@ pub fn run(edit state: State, command: Command, now: Moment, may_advance: Bool =
       rollout.withdraw(edit state, id, failed_on: none)
       "OK"
     }
+    :pause | :resume => {
+      state.is_paused = command is :pause
+      "OK"
+    }
   }
 
   if may_advance { rollout.advance(edit state, now) }

@@ -30,6 +30,8 @@ test "a rejected request is told why, and changes nothing" {
     ("RELEASE r /r {digest} 60 rooms=hall", "no_safe_wave"),
     ("RELEASE first /r {digest} 60", "exists"),
     ("WITHDRAW 2", "missing"),
+    ("PAUSE 1", "args"),
+    ("RESUME 1", "args"),
     ("RELEASES 0", "bad"),
   ] {
     expect museum.staff(line) == "ERR {rejection}"

@@ -61,6 +61,8 @@ test "a stranger gets nothing without the right token" {
     for request in [
       "KIOSKS",
       "TOKEN a",
+      "PAUSE",
+      "RESUME",
       "POLL",
       "ADD",
       "STAFF guess",
@@ -77,7 +79,7 @@ test "a stranger gets nothing without the right token" {
 test "a kiosk can't use the staff's commands, or become another kiosk" {
   with_server(() => {
     token = token_from("ADD a touch en hall")
-    for request in ["KIOSKS", "TOKEN a", "KIOSK a {token}"] {
+    for request in ["KIOSKS", "TOKEN a", "PAUSE", "RESUME", "KIOSK a {token}"] {
       expect send(request, "KIOSK a {token}") == "OK"
       expect is_denied(request, request)
     }
@@ -167,6 +169,12 @@ fn reconnect(tokens: Map<Text, Text>) {
     close(name)
     expect send(name, "KIOSK {name} {token}") == "OK"
   }
+}
+
+fn restart(tokens: Map<Text, Text>) {
+  power_loss()
+  start([])
+  reconnect(tokens)
 }
 
 fn apply(kiosk: Str) {
@@ -284,6 +292,34 @@ test "of a room's last two kiosks that poll at once, just one is told to install
     expect send("staff", "AWAY a") == "OK"
     orders = simulate(only: [], () => tasks.all(() => send("b", "POLL"), () => send("c", "POLL")))
     expect orders == (install, "OK keep factory") or orders == ("OK keep factory", install)
+  })
+}
+
+test "a pause lasts through a restart, and so does its end" {
+  with_server(() => {
+    for _ in 0..2 { expect send("staff", "PAUSE") == "OK" }
+    expect send("staff", "STATUS") == "OK idle paused"
+    tokens = start_rollout(["a", "b"])
+    for _ in 0..2 {
+      expect send("staff", "STATUS") == "OK queued release=1 paused"
+      expect send("staff", "WAITING") == "OK 0"
+      expect send("a", "POLL") == "OK keep factory"
+      restart(tokens)
+    }
+
+    expect send("staff", "RESUME") == "OK"
+    restart(tokens)
+    expect send("staff", "STATUS") == "OK rolling wave=1 release=1 passed=0 waiting=1"
+  })
+}
+
+test "a kiosk that polls as staff pause either has its order for good, or waits" {
+  with_server(() => {
+    _ = start_rollout(["a", "b"])
+    (order, _) =
+      simulate(only: [], () => tasks.all(() => send("a", "POLL"), () => send("staff", "PAUSE")))
+    expect order == install or order == "OK keep factory"
+    expect send("a", "POLL") == order
   })
 }
 

@@ -68,7 +68,10 @@ fn newer_release(state: State, name: Name, kiosk: Kiosk) -> ReleaseId? {
 
     id = row.key()
     if not state.may_run(kiosk, id) { continue }
-    if state.is_rolling(id) and neighbors.lacks_cover(state, name, kiosk) { continue }
+    if state.is_rolling(id) and (state.is_paused or neighbors.lacks_cover(state, name, kiosk)) {
+      continue
+    }
+
     return id
   }
 
@@ -92,6 +95,7 @@ spec fn is_on_offer(state: State, name: Name, kiosk: Kiosk, id: ReleaseId) -> Bo
   is_usable(state, kiosk, id)
     and id > (kiosk.content else ReleaseId(0))
     and id > kiosk.failed_through
+    and not (is_rolling(state, id) and state.is_paused)
     and not (is_rolling(state, id) and neighbors.is_last_screen(state, name, kiosk.profile.room))
 }
 

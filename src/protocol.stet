@@ -15,6 +15,8 @@ pub type Command =
   | new_token(kiosk: Name)
   | queue(Release)
   | withdraw(ReleaseId)
+  | pause
+  | resume
 
 pub type FleetChange = add(Profile) | describe(Profile) | retire | away | back
 
@@ -43,6 +45,8 @@ pub fn parse(line: [u8]) -> Request {
       audience: parse_audience(words[5..]),
     }))
     ["WITHDRAW", id] => :command(:withdraw(parse_id(id)))
+    ["PAUSE"] => :command(:pause)
+    ["RESUME"] => :command(:resume)
     ["STATUS"] => :query(:status)
     ["KIOSKS"] => :query(:kiosks(none))
     ["KIOSKS", after] => :query(:kiosks(parse_name(after)))
@@ -61,8 +65,8 @@ pub fn parse(line: [u8]) -> Request {
 
 fn is_command(word: Str) -> Bool {
   word is "STAFF" | "KIOSK" | "ADD" | "DESCRIBE" | "RETIRE" | "AWAY" | "BACK" | "TOKEN" | "RELEASE"
-    | "WITHDRAW" | "STATUS" | "KIOSKS" | "WAITING" | "RELEASES" | "POLL" | "APPLIED" | "HEALTHY"
-    | "FAILED"
+    | "WITHDRAW" | "PAUSE" | "RESUME" | "STATUS" | "KIOSKS" | "WAITING" | "RELEASES" | "POLL"
+    | "APPLIED" | "HEALTHY" | "FAILED"
 }
 
 fn fleet_change(kiosk: Str, change: FleetChange) -> Request {

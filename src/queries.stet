@@ -11,7 +11,7 @@ const page_size = 100
 // Returns the reply.
 pub fn run(state: State, query: Query) -> Text {
   match query {
-    :status => "OK {status(state)}"
+    :status => "OK {status(state)}" + if state.is_paused { " paused" } else { "" }
     :kiosks(after) => {
       page = state.kiosks.all().after(after else "").limit(page_size)
       listing(page.map(row => kiosk_line(state, row.key(), row.value())))
@@ -37,7 +37,7 @@ fn status(state: State) -> Text {
 
   if waiting > 0 { return "reverting waiting={waiting}" }
   id = state.head_of_queue() else return "idle"
-  "blocked release={id}"
+  if state.is_paused { "queued release={id}" } else { "blocked release={id}" }
 }
 
 // A kiosk that's held back is shown with its neighbors in service, since they're the cause.

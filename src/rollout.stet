@@ -11,6 +11,7 @@ pub fn advance(edit state: State, now: Moment) {
   claim every name: Name { effects.leaves_kiosk(old state, state, name) }
   claim every other: ReleaseId { effects.only_advances(old state, state, other) }
 
+  if state.is_paused { return }
   id = state.head_of_queue() else return
   if state.release(id).status is :rolling(wave) and not state.is_waiting() {
     widen(edit state, id, wave, now)

@@ -24,6 +24,7 @@ pub data State {
   kiosks: store.Table<Name, Kiosk> = store.Table(max_rows: max_kiosks),
   releases: store.Table<ReleaseId, Release, store.InMemory, ReleaseIndexes> =
     store.Table(max_rows: max_releases),
+  is_paused: Bool = false,  // Staff have put the whole queue on hold.
 }
 
 pub State is store.Tables

@@ -93,10 +93,10 @@ fn save_recall(save: concurrent fn(Bool) -> Text fails Rejection | error.Error) 
   }
 }
 
-// Recalling bad content has to work even when the disk is full, here and in save_call.
+// Stopping or recalling bad content has to work even when the disk is full, here and in save_call.
 fn save_command(command: Command, may_advance: Bool) -> Text {
   database.change(rules.no_caller(), (state, tx) => {
-    if command is :withdraw(_) { tx.allow_when_full() }
+    if command is :withdraw(_) | :pause { tx.allow_when_full() }
     commands.run(edit state, command, tx.now, may_advance)
   })
 }

@@ -43,3 +43,15 @@ test "a failure, a withdrawal and a revert are saved when the disk is full" {
       == "OK rolling wave=1 release=2 passed=0 waiting=1"
   }
 }
+
+test "a pause is saved when the disk is full" {
+  with saved_state.Store = database.open_in("data") {
+    _ = add_kiosk("a")
+    Disk.free_bytes = 0
+    expect send(none, "ADD b touch en hall") == "full"
+    expect send(none, "PAUSE") == "OK"
+  }
+
+  Disk.restart(0)
+  with saved_state.Store = database.open_in("data") { expect database.state().is_paused }
+}

@@ -67,6 +67,8 @@ def recall_when_full(kiosks, refusal, status_of_next):
     expect(staff, "STATUS", status_of_next.format(2))
     expect(staff, "WITHDRAW 2", "OK")
     expect(staff, "STATUS", status_of_next.format(3))
+    expect(staff, "PAUSE", "OK")
+    expect(staff, "STATUS", status_of_next.format(3).replace("blocked", "queued") + " paused")
 
 
 def with_server(folder, run, memory="48M"):
