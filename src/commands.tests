@@ -26,6 +26,13 @@ test "a rejected request is told why, and changes nothing" {
     ("RELEASE r /r {digest} 60 models=", "bad"),
     ("RELEASE r /r {digest} 60 colors=red", "bad"),
     ("RELEASE r /r {digest} 60 rooms=hall rooms=loft", "bad"),
+    ("RELEASE r /r {digest} 60 watch", "bad"),
+    ("RELEASE r /r {digest} 60 watch=", "bad"),
+    ("RELEASE r /r {digest} 60 watch=0", "bad"),
+    ("RELEASE r /r {digest} 60 watch=2592001", "bad"),
+    ("RELEASE r /r {digest} 60 watch=soon", "bad"),
+    ("RELEASE r /r {digest} 60 watch=60,70", "bad"),
+    ("RELEASE r /r {digest} 60 watch=60 watch=60", "bad"),
     ("RELEASE r /r {digest} 60 models=wall rooms=loft", "nobody"),
     ("RELEASE r /r {digest} 60 rooms=hall", "no_safe_wave"),
     ("RELEASE first /r {digest} 60", "exists"),

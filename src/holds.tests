@@ -117,3 +117,16 @@ test "a release with no safe first wave is only shown as blocked after RESUME" {
   expect museum.staff("RESUME") == "OK"
   expect museum.staff("STATUS") == "OK blocked release=1"
 }
+
+// ## Dark kiosks
+
+test "a release's watch may come anywhere among its options, and is listed last" {
+  var museum = galleries()
+  seconds = each(1, 60, 2_592_000)
+  options = each("watch={seconds} rooms=lobby", "rooms=lobby watch={seconds}")
+  expect museum.release("spring", options) == "OK 1"
+  expect museum.staff("RELEASES").ends_with(" 40 rolling wave=1 rooms=lobby watch={seconds}")
+  museum.pass_trial("door")
+  expect museum.staff("RELEASES")
+    .ends_with(" live models=touch languages=en rooms=lobby watch={seconds}")
+}

@@ -37,13 +37,17 @@ pub fn parse(line: [u8]) -> Request {
     ["AWAY", kiosk] => fleet_change(kiosk, :away)
     ["BACK", kiosk] => fleet_change(kiosk, :back)
     ["TOKEN", kiosk] => :command(:new_token(parse_name(kiosk)))
-    ["RELEASE", name, location, digest, wait, ..] => :command(:queue(Release {
-      name: parse_name(name),
-      location: Location.of(location) else fail Rejection.bad,
-      digest: Digest.of(digest.lower_ascii()) else fail Rejection.bad,
-      wait: WaitSeconds.of(parse_number(wait)) else fail Rejection.bad,
-      audience: parse_audience(words[5..]),
-    }))
+    ["RELEASE", name, location, digest, wait, ..] => {
+      (audience, watch) = parse_options(words[5..])
+      :command(:queue(Release {
+        name: parse_name(name),
+        location: Location.of(location) else fail Rejection.bad,
+        digest: Digest.of(digest.lower_ascii()) else fail Rejection.bad,
+        wait: parse_seconds(wait),
+        audience,
+        watch,
+      }))
+    }
     ["WITHDRAW", id] => :command(:withdraw(parse_id(id)))
     ["PAUSE"] => :command(:pause)
     ["RESUME"] => :command(:resume)
@@ -81,6 +85,10 @@ fn parse_profile(model: Str, language: Str, room: Str) -> Profile {
 
 fn parse_number(word: Str) -> Int { word.parse_digits(10) else fail Rejection.bad }
 
+fn parse_seconds(word: Str) -> WaitSeconds {
+  WaitSeconds.of(parse_number(word)) else fail Rejection.bad
+}
+
 fn parse_id(word: Str) -> ReleaseId {
   number = parse_number(word)
   if number < 1 { fail Rejection.bad }
@@ -91,21 +99,22 @@ fn parse_content(word: Str) -> ReleaseId? {
   if word == factory { none } else { parse_id(word) }
 }
 
-// Each word is like "models=touch,wall", and each kind may be given once.
-fn parse_audience(words: [Str]) -> Audience {
-  var audience = Audience {}
+// Each word is like "models=touch,wall" or "watch=60", and each kind may be given once.
+fn parse_options(words: [Str]) -> (Audience, WaitSeconds?) {
+  var audience = Audience {}, watch: WaitSeconds? = none
   for word in words {
-    (kind, list) = word.cut('=')
-    selection = parse_selection(list else fail Rejection.bad)
+    (kind, rest) = word.cut('=')
+    value = rest else fail Rejection.bad
     match kind {
-      "models" if audience.models is :any_name => audience.models = selection
-      "languages" if audience.languages is :any_name => audience.languages = selection
-      "rooms" if audience.rooms is :any_name => audience.rooms = selection
+      "models" if audience.models is :any_name => audience.models = parse_selection(value)
+      "languages" if audience.languages is :any_name => audience.languages = parse_selection(value)
+      "rooms" if audience.rooms is :any_name => audience.rooms = parse_selection(value)
+      "watch" if watch is none => watch = parse_seconds(value)
       else => fail Rejection.bad
     }
   }
 
-  audience
+  (audience, watch)
 }
 
 fn parse_selection(list: Str) -> Selection {

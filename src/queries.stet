@@ -87,6 +87,7 @@ fn release_line(id: ReleaseId, release: Release) -> Text {
     + selection_field("models", release.audience.models)
     + selection_field("languages", release.audience.languages)
     + selection_field("rooms", release.audience.rooms)
+    + if release.watch is some(seconds) { " watch={seconds}" } else { "" }
 }
 
 fn selection_field(kind: Str, selection: Selection) -> Text {

@@ -23,6 +23,7 @@ pub data Release {
   wait: WaitSeconds,  // How long each kiosk has to stay healthy.
   audience: Audience,
   status: Status = :queued,
+  watch: WaitSeconds? = none,  // How long a kiosk that has been sent it may be silent.
 }
 
 pub fn Status.describe(self) -> Text {
