@@ -1,5 +1,6 @@
 // What kiosks send. Like a staff command, each call edits a draft of the State.
 import ./effects
+import ./holds
 import ./kiosks { Stage }
 import ./names { content_name, Name, ReleaseId }
 import ./orders { Order }
@@ -69,7 +70,8 @@ pub fn run(
   }
 
   outcome = record(edit state, name, call, now)
-  if may_advance and outcome.frees_queue { rollout.advance(edit state, now) }
+  frees_queue = outcome.frees_queue or holds.may_free_queue(state, state.kiosk(name))
+  if may_advance and frees_queue { rollout.advance(edit state, now) }
   outcome.reply
 }
 
@@ -87,7 +89,7 @@ fn record(edit state: State, name: Name, call: Call, now: Moment) -> Outcome {
   state.edit_kiosk(name, kiosk => { kiosk.last_call = now })
   match call {
     :poll => {
-      order = collect(edit state, name)
+      order = collect(edit state, name, now)
       Outcome { reply: "OK {order.action.name} {describe(state, order.content)}" }
     }
     :report(report, content) => {
@@ -103,7 +105,7 @@ fn record(edit state: State, name: Name, call: Call, now: Moment) -> Outcome {
 }
 
 // The kiosk counts as updated from here on, since it may apply the order and never be heard from.
-fn collect(edit state: State, name: Name) -> Order {
+fn collect(edit state: State, name: Name, now: Moment) -> Order {
   claim if succeeds { not orders.is_withdrawn(state, result.content) }
   claim if succeeds {
     state.kiosks.row(name) is some(kiosk) and kiosk.content == result.content
@@ -121,7 +123,7 @@ fn collect(edit state: State, name: Name) -> Order {
       and state.kiosks.row(name)?.stage is some(:reverting)
   }
 
-  order = orders.next_order(state, name, state.kiosk(name))
+  order = orders.next_order(state, name, state.kiosk(name), now)
   stage: Stage = match order.action {
     :keep => return order
     :install => :installing

@@ -34,9 +34,11 @@ pub fn Kiosk.holds_up(self, id: ReleaseId) -> Bool {
   @is_member_of(id) and not @is_away and not @has_passed(id)
 }
 
-pub fn Kiosk.is_quiet(self, now: Moment) -> Bool {
-  not (@last_call is some(last_call) and now - last_call <= quiet_after)
+pub fn Kiosk.is_silent_for(self, limit: Duration, now: Moment) -> Bool {
+  not (@last_call is some(last_call) and now - last_call <= limit)
 }
+
+pub fn Kiosk.is_quiet(self, now: Moment) -> Bool { @is_silent_for(quiet_after, now) }
 
 // It has confirmed that it's running this release, and hasn't yet passed it.
 pub spec fn Kiosk.is_on_trial(self, id: ReleaseId) -> Bool {

@@ -22,7 +22,7 @@ pub fn Museum.of(lines: [Str]) -> Museum {
 pub fn Museum.staff(edit self, line: Str) -> Text {
   request = protocol.parse(line) catch reason { return "ERR {reason.name}" }
   match request {
-    :query(query) => queries.run(@state, query) catch reason { "ERR {reason.name}" }
+    :query(query) => queries.run(@state, query, @now) catch reason { "ERR {reason.name}" }
     :command(command) => @change((state, now) => commands.run(edit state, command, now))
     else => panic("{line} isn't for staff")
   }

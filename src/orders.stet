@@ -1,5 +1,6 @@
 // Decides what a kiosk should run. That's worked out afresh at each call, and never queued for the
 // kiosk, so there's no old order for it to find after an absence.
+import ./holds
 import ./kiosks { Kiosk }
 import ./names { Name, ReleaseId }
 import ./neighbors
@@ -10,7 +11,7 @@ pub type Action = install | revert | keep
 
 pub data Order { action: Action, content: ReleaseId? }
 
-pub fn next_order(state: State, name: Name, kiosk: Kiosk) -> Order {
+pub fn next_order(state: State, name: Name, kiosk: Kiosk, now: Moment) -> Order {
   // Whatever the kiosk has missed, it's never told to run a withdrawn release.
   claim not is_withdrawn(state, result.content)
 
@@ -30,7 +31,7 @@ pub fn next_order(state: State, name: Name, kiosk: Kiosk) -> Order {
 
   // Nothing else holds an update back, and nothing takes back an order.
   claim every id: ReleaseId {
-    if not is_due_revert(state, kiosk) and is_on_offer(state, name, kiosk, id) {
+    if not is_due_revert(state, kiosk) and is_on_offer(state, name, kiosk, id, now) {
       result.action is :install and result.content is some(given) and given >= id
     }
   }
@@ -43,7 +44,7 @@ pub fn next_order(state: State, name: Name, kiosk: Kiosk) -> Order {
     return Order { action: :revert, content: state.good_releases(kiosk).last() }
   }
 
-  if newer_release(state, name, kiosk) is some(id) {
+  if newer_release(state, name, kiosk, now) is some(id) {
     return Order { action: :install, content: id }
   }
 
@@ -55,23 +56,21 @@ pub fn next_order(state: State, name: Name, kiosk: Kiosk) -> Order {
 
 // Each release replaces all of a kiosk's content, so it goes straight to the newest that it may
 // run. If it has to wait for the one that's rolling out, it can still have a live one.
-fn newer_release(state: State, name: Name, kiosk: Kiosk) -> ReleaseId? {
+fn newer_release(state: State, name: Name, kiosk: Kiosk, now: Moment) -> ReleaseId? {
   claim every id: ReleaseId {
-    if is_on_offer(state, name, kiosk, id) { result is some(given) and given >= id }
+    if is_on_offer(state, name, kiosk, id, now) { result is some(given) and given >= id }
   }
 
   floor = max(kiosk.content else ReleaseId(0), kiosk.failed_through)
   for row in state.releases.all().after(floor).reversed() {
     invariant every later: ReleaseId {
-      if is_on_offer(state, name, kiosk, later) { _rest.rows_left().has(later) }
+      if is_on_offer(state, name, kiosk, later, now) { _rest.rows_left().has(later) }
     }
 
     id = row.key()
     if not state.may_run(kiosk, id) { continue }
-    if state.is_rolling(id) and (state.is_paused or neighbors.lacks_cover(state, name, kiosk)) {
-      continue
-    }
-
+    if not state.is_rolling(id) { return id }
+    if holds.is_on_hold(state, id, now) or neighbors.lacks_cover(state, name, kiosk) { continue }
     return id
   }
 
@@ -91,11 +90,11 @@ pub spec fn is_new_to(kiosk: Kiosk, id: ReleaseId) -> Bool {
 }
 
 // The release would be an update for the kiosk, and the kiosk doesn't have to wait for it.
-spec fn is_on_offer(state: State, name: Name, kiosk: Kiosk, id: ReleaseId) -> Bool {
+spec fn is_on_offer(state: State, name: Name, kiosk: Kiosk, id: ReleaseId, now: Moment) -> Bool {
   is_usable(state, kiosk, id)
     and id > (kiosk.content else ReleaseId(0))
     and id > kiosk.failed_through
-    and not (is_rolling(state, id) and state.is_paused)
+    and not (is_rolling(state, id) and holds.is_on_hold(state, id, now))
     and not (is_rolling(state, id) and neighbors.is_last_screen(state, name, kiosk.profile.room))
 }
 

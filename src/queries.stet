@@ -1,4 +1,5 @@
 // The staff's commands that only read.
+import ./holds
 import ./kiosks { Kiosk, Profile }
 import ./names { content_name, Name, ReleaseId }
 import ./neighbors
@@ -9,14 +10,14 @@ import ./state { State }
 const page_size = 100
 
 // Returns the reply.
-pub fn run(state: State, query: Query) -> Text {
+pub fn run(state: State, query: Query, now: Moment) -> Text {
   match query {
-    :status => "OK {status(state)}" + if state.is_paused { " paused" } else { "" }
+    :status => "OK {status(state, now)}" + if state.is_paused { " paused" } else { "" }
     :kiosks(after) => {
       page = state.kiosks.all().after(after else "").limit(page_size)
       listing(page.map(row => kiosk_line(state, row.key(), row.value())))
     }
-    :waiting(after) => listing(waiting_lines(state, after))
+    :waiting(after) => listing(waiting_lines(state, after, now))
     :releases(after) => {
       page = state.releases.all().after(after else ReleaseId(0)).limit(page_size)
       listing(page.map(row => release_line(row.key(), row.value())))
@@ -25,14 +26,20 @@ pub fn run(state: State, query: Query) -> Text {
 }
 
 // What the queue is doing, or why it isn't moving.
-fn status(state: State) -> Text {
+fn status(state: State, now: Moment) -> Text {
   rolling = state.rolling()
   fleet = state.kiosks.all().values()
   stalled = neighbors.stalled_rooms(state, rolling)
-  waiting = fleet.count(kiosk => is_awaited(state, kiosk, rolling, stalled))
+  watch = holds.watch_on(state, rolling)
+  waiting = fleet.count(kiosk => {
+    is_awaited(state, kiosk, rolling, stalled) or holds.is_dark(kiosk, watch, now)
+  })
+
   if rolling is some(id) {
     passed = fleet.count(kiosk => kiosk.has_passed(id))
+    dark = fleet.count(kiosk => holds.is_dark(kiosk, watch, now))
     return "{state.release(id).status.describe()} release={id} passed={passed} waiting={waiting}"
+      + if dark > 0 { " dark={dark}" } else { "" }
   }
 
   if waiting > 0 { return "reverting waiting={waiting}" }
@@ -68,14 +75,16 @@ fn kiosk_line(state: State, name: Name, kiosk: Kiosk) -> Text {
     + if kiosk.is_away { " away" } else { "" }
 }
 
-fn waiting_lines(state: State, after: Name?) -> List<Text> {
+fn waiting_lines(state: State, after: Name?, now: Moment) -> List<Text> {
   var lines = List<Text>()
   rolling = state.rolling()
   stalled = neighbors.stalled_rooms(state, rolling)
+  watch = holds.watch_on(state, rolling)
   for row in state.kiosks.all().after(after else "") {
     if lines.size == page_size { break }
-    if is_awaited(state, row.value(), rolling, stalled) {
-      lines.push(kiosk_line(state, row.key(), row.value()))
+    kiosk = row.value()
+    if is_awaited(state, kiosk, rolling, stalled) or holds.is_dark(kiosk, watch, now) {
+      lines.push(kiosk_line(state, row.key(), kiosk))
     }
   }
 

@@ -1,6 +1,7 @@
 // Moves the queue along. Releases roll out one at a time, in the order that they were queued.
 import ./effects
 import ./first_wave { Candidate }
+import ./holds
 import ./later_waves
 import ./names { Name, ReleaseId }
 import ./releases { Audience }
@@ -14,6 +15,7 @@ pub fn advance(edit state: State, now: Moment) {
   if state.is_paused { return }
   id = state.head_of_queue() else return
   if state.release(id).status is :rolling(wave) and not state.is_waiting() {
+    if holds.has_dark_kiosk(state, id, now) { return }
     widen(edit state, id, wave, now)
   }
 

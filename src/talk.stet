@@ -28,7 +28,7 @@ pub const options: listener.Options = listener.Options {
 pub fn handle_connection(edit connection: listener.Connection, staff_tokens: config.Tokens) {
   // Nothing is run for staff until this connection has shown a valid staff token.
   claim before commands.run(_, _, _, _) { auth_throttle.verify_token_text returned :valid(_) }
-  claim before queries.run(_, _) { auth_throttle.verify_token_text returned :valid(_) }
+  claim before queries.run(_, _, _) { auth_throttle.verify_token_text returned :valid(_) }
 
   var session: Session? = none
   loop {
@@ -67,7 +67,7 @@ fn respond(
       session = sessions.sign_in(database.state(), staff_tokens, socket, credentials)
       "OK"
     }
-    (some(:staff), :query(query)) => queries.run(database.state(), query)
+    (some(:staff), :query(query)) => queries.run(database.state(), query, Clock.now())
     (some(:staff), :command(command)) => run_command(command)
     (some(:kiosk(pass)), :call(call)) => run_call(pass, call)
     else => fail Rejection.denied

@@ -39,7 +39,7 @@ test "a failure, a withdrawal and a revert are saved when the disk is full" {
 
   Disk.restart(0)
   with saved_state.Store = database.open_in("data") {
-    expect queries.run(database.state(), :status)
+    expect queries.run(database.state(), :status, Clock.now())
       == "OK rolling wave=1 release=2 passed=0 waiting=1"
   }
 }
