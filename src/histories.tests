@@ -7,6 +7,7 @@ type Seat = Int where 0 <= it <= 5
 type Kind = Int where 0 <= it <= 1
 type Room = Int where 0 <= it <= 2
 type Number = Int where 1 <= it <= 4
+type Watch = Int where 1 <= it <= 300
 data Place { model: Kind, language: Kind, room: Room }
 type Target = everyone | model(Kind) | language(Kind) | room(Room)
 
@@ -16,8 +17,9 @@ type Step =
   | retire(Seat)
   | away(Seat)
   | back(Seat)
-  | queue(Target)
+  | queue(Target, Watch?)
   | withdraw(Number)
+  | set_paused(Bool)
   | poll(Seat)
   | applied(Seat)
   | healthy(Seat)
@@ -35,15 +37,19 @@ data Screen {
   is_reverting: Bool = false,
   reports: List<Moment> = [],  // The healthy ones since it last applied anything.
   passed: List<Text> = [],
+  heard: Moment = Moment.epoch(),  // When a call of its own last got OK.
 }
 
 data Observer {
   museum: Museum = Museum {},
   screens: Map<Text, Screen> = Map(),
   targets: List<Target> = [],
+  watches: Map<Text, Watch> = Map(),
   withdrawn: Set<Text> = Set(),
-  wave: Text = "",           // The wave that was open at the last check,
-  reached: List<Text> = [],  // and the kiosks that the release had reached.
+  is_paused: Bool = false,
+  statuses: List<Text> = [],  // Each release's, after the last request.
+  wave: Text = "",            // The wave that was open at the last check,
+  reached: List<Text> = [],   // and the kiosks that the release had reached.
 }
 
 fn Place.words(self) -> Text { "m{@model} l{@language} r{@room}" }
@@ -79,8 +85,10 @@ fn Observer.run(edit self, step: Step) {
     :retire(seat) => if @accepts("RETIRE k{seat}") { _ = @screens.swap_remove("k{seat}") }
     :away(seat) => if @accepts("AWAY k{seat}") { @screen("k{seat}").is_away = true }
     :back(seat) => if @accepts("BACK k{seat}") { @screen("k{seat}").is_away = false }
-    :queue(target) => if @museum.queue("r{@targets.size}", target.words()).starts_with("OK") {
-      @targets.push(target)
+    :queue(target, watch) => @queue(target, watch)
+    :set_paused(is_paused) => {
+      expect @accepts(if is_paused { "PAUSE" } else { "RESUME" })
+      @is_paused = is_paused
     }
     :withdraw(id) => if @accepts("WITHDRAW {id}") { @withdrawn.add("{id}") }
     :poll(seat) => if @screens.has("k{seat}") { @poll("k{seat}") }
@@ -96,9 +104,36 @@ fn Observer.run(edit self, step: Step) {
     :sleep(seconds) => @museum.now += 1s * seconds
   }
 
+  @check_hold()
   @check_waves()
   @check_blocked()
 }
+
+fn Observer.queue(edit self, target: Target, watch: Watch?) {
+  option = if watch is some(seconds) { " watch={seconds}" } else { "" }
+  if not @museum.queue("r{@targets.size}", target.words() + option).starts_with("OK") { return }
+  @targets.push(target)
+  if watch is some(seconds) { @watches["{@targets.size}"] = seconds }
+}
+
+// Notes that a call of the kiosk's got OK.
+fn Observer.hear(edit self, name: Str) {
+  @screen(name).heard = @museum.now
+  @check_hold()
+}
+
+// The kiosks that are dark, if this release is rolling out.
+fn Observer.dark(self, id: Str) -> List<Text> {
+  watch = @watches.get(id) else return []
+  @screens.keys().filter(name => {
+    @screens.get(name) is some(it)
+      and not it.is_away
+      and it.given == id
+      and it.heard + 1s * watch < @museum.now
+  })
+}
+
+fn Observer.is_on_hold(self, id: Str) -> Bool { @is_paused or not @dark(id).is_empty() }
 
 fn Observer.screen(edit self, name: Str) -> edit Screen {
   edit screen = @screens.get(name) else panic("the server accepted an unknown kiosk")
@@ -167,10 +202,14 @@ fn Observer.poll(edit self, name: Str) {
   }
 
   if content.to_int() is some(id) { expect @targets[id - 1].includes(screen.place) }
-  if content == @rolling() and content != screen.given { expect not @is_uncovered(name) }
+  if content == @rolling() and content != screen.given {
+    expect not @is_uncovered(name) and not @is_on_hold(content)
+  }
+
   @screen(name).is_reverting = order.starts_with("revert")
   @screen(name).given = content
   @screen(name).has_failed = false
+  @hear(name)
 }
 
 fn Observer.applied(edit self, name: Str) {
@@ -178,6 +217,7 @@ fn Observer.applied(edit self, name: Str) {
   if @museum.call(name, "APPLIED {given}") == "OK" {
     @screen(name).reports.clear()
     @screen(name).is_reverting = false
+    @hear(name)
   }
 }
 
@@ -186,9 +226,9 @@ fn Observer.healthy(edit self, name: Str) {
   now = @museum.now
   screen = copy @screen(name)
   reply = @museum.call(name, "HEALTHY {screen.given}")
-  if reply.starts_with("ERR") or screen.given == "factory" or screen.passed.has(screen.given) {
-    return
-  }
+  if reply.starts_with("ERR") { return }
+  @hear(name)
+  if screen.given == "factory" or screen.passed.has(screen.given) { return }
 
   // Every stretch of 15 seconds in the last minute needs a report, and so does the time before it.
   reports = screen.reports + [now]
@@ -208,6 +248,7 @@ fn Observer.failed(edit self, name: Str) {
   expect @museum.call(name, "FAILED {given}") == "OK"
   @screen(name).has_failed = true
   @screen(name).passed.retain(id => id != given)
+  @hear(name)
 }
 
 fn Observer.pass(edit self, name: Str) {
@@ -216,9 +257,30 @@ fn Observer.pass(edit self, name: Str) {
   for _ in 0..5 { @healthy(name) }
 }
 
+// Each dark kiosk calls in.
+fn Observer.end_darkness(edit self) {
+  id = @rolling() else return
+  for name in @dark(id) {
+    @poll(name)
+    @check_waves()
+  }
+}
+
 // With kiosks that behave, the queue always empties, or reaches a release with no safe first wave.
 fn Observer.finish(edit self) {
-  for _ in 0..=10 * (@targets.size + 1) { @run(:pass_wave) }
+  @run(:set_paused(false))
+  @end_darkness()
+  for _ in 0..=10 * (@targets.size + 1) {
+    for name in @museum.names("WAITING") {
+      @pass(name)
+      @check_waves()
+      @end_darkness()
+    }
+
+    @check_waves()
+    @check_blocked()
+  }
+
   status = @museum.staff("STATUS")
   expect status == "OK idle" or status.starts_with("OK blocked")
 }
@@ -226,12 +288,31 @@ fn Observer.finish(edit self) {
 // Whether the kiosk would be told to run a release, if it were the next to call.
 fn Observer.is_offered(self, name: Str, id: Str) -> Bool {
   var probe = copy @museum
-  if probe.poll(name).starts_with("revert") { _ = probe.apply(name) }
+  order = probe.poll(name)
+  if not order.starts_with("revert") { return order.ends_with(" {id}") }
+  _ = probe.apply(name)
   probe.poll(name).ends_with(" {id}")
 }
 
 fn Observer.is_member(self, name: Str, id: Str) -> Bool {
   content_name(@museum.state.kiosk(name).member_of) == id
+}
+
+// A release only starts or spreads in a request that leaves it clear of any hold.
+fn Observer.check_hold(edit self) {
+  statuses = @museum.staff("RELEASES").lines()[1..].map(line => {
+    line.words()
+      .list()[5..]
+      .filter(word => not word.contains("=") or word.starts_with("wave="))
+      .join(" ")
+  })
+
+  for i, status in statuses {
+    is_spreading = status == "live" or status.starts_with("rolling")
+    if is_spreading and @statuses.get(i) != status { expect not @is_on_hold("{i + 1}") }
+  }
+
+  @statuses = statuses
 }
 
 // The release is offered to just the kiosks in its waves, apart from those that have to wait.
@@ -242,7 +323,7 @@ fn Observer.check_waves(edit self) {
   var inside = List<Screen>(), outside = List<Screen>()
   for name, screen in copy @screens {
     is_member = @is_member(name, id)
-    is_free = is_member and (screen.given == id or not @is_uncovered(name))
+    is_free = is_member and (screen.given == id or not (@is_uncovered(name) or @is_on_hold(id)))
     expect @is_offered(name, id) == is_free
     if is_member { inside.push(screen) } else { outside.push(screen) }
   }
@@ -282,9 +363,11 @@ fn Observer.check_later_wave(edit self, id: Str, earlier: [Text], joined: [Text]
   expect joined.size == min(allowed, 2 * @screens.count((_, screen) => screen.passed.has(id)))
 }
 
-// Staff see each member in service that hasn't passed, and the neighbors of one that has to wait.
+// Staff see each member in service that hasn't passed, the neighbors of one that has to wait for
+// them, and the dark kiosks. With none of those and no pause, the queue should have moved on.
 fn Observer.check_waiting(edit self, id: Str, members: [Text]) {
-  var expected = Set<Text>()
+  dark = @dark(id)
+  var expected = Set.of(dark)
   for name in members {
     screen = copy @screen(name)
     if screen.is_away or screen.passed.has(id) { continue }
@@ -293,12 +376,18 @@ fn Observer.check_waiting(edit self, id: Str, members: [Text]) {
   }
 
   expect @museum.names("WAITING") == expected.keys().sorted()
-  expect @museum.staff("STATUS").ends_with(" waiting={expected.size}")
+  expect @is_paused or expected.size > 0
+  ending = " waiting={expected.size}"
+    + (if dark.is_empty() { "" } else { " dark={dark.size}" })
+    + if @is_paused { " paused" } else { "" }
+  expect @museum.staff("STATUS").ends_with(ending)
 }
 
 // The queue may only be blocked if no set of kiosks would make a safe first wave.
 fn Observer.check_blocked(edit self) {
   status = @museum.staff("STATUS")
+  expect status.ends_with(" paused") == @is_paused
+  expect not status.starts_with(if @is_paused { "OK blocked" } else { "OK queued" })
   id = status.strip_prefix("OK blocked release=")?.to_int() else return
   target = @targets[id - 1]
   screens = @screens.values()
@@ -332,21 +421,25 @@ fn is_safe_first_wave(target: Target, inside: [Screen], outside: [Screen]) -> Bo
 
 type Steps = List<Step> where it.size <= 60
 
-test "no history breaks a rule" (places: [Place; 5], steps: Steps) {
+test "no history breaks a rule" (places: [Place; 5], watch: Watch?, steps: Steps) {
   set_time_limit(120s)
   var observer = Observer {}
   for seat, place in places { observer.run(:add(seat, place)) }
-  for step in [Step.queue(:everyone), :finish, :queue(:everyone)] { observer.run(step) }
+  for step in [Step.queue(:everyone, none), :finish, :queue(:everyone, watch)] {
+    observer.run(step)
+  }
+
   for step in steps { observer.run(step) }
   observer.finish()
 }
 
 type Upsets = List<Upset> where it.size <= 20
-type Upset = away(Seat) | back(Seat) | poll(Seat) | break_down(Seat) | pass(Seat)
+type Upset = away(Seat) | back(Seat) | poll(Seat) | break_down(Seat) | pass(Seat) | pause
 
 // Nothing here withdraws the release, so it has to get through to everyone.
 test "a release that has started becomes live once every kiosk in service behaves" (
   rooms: [Room; 6],
+  watch: Watch?,
   upsets: Upsets,
 ) {
   set_time_limit(120s)
@@ -355,24 +448,29 @@ test "a release that has started becomes live once every kiosk in service behave
     observer.run(:add(seat, Place { model: 0, language: 0, room }))
   }
 
-  observer.run(:queue(:everyone))
+  observer.run(:queue(:everyone, watch))
   for upset in upsets {
     match upset {
       :away(seat) => observer.run(:away(seat))
       :back(seat) => observer.run(:back(seat))
       :poll(seat) => observer.run(:poll(seat))
       :pass(seat) => observer.run(:pass(seat))
+      :pause => observer.run(:set_paused(true))
       :break_down(seat) => if observer.screen("k{seat}").given == "factory" {
         observer.run(:failed(seat))
       }
     }
   }
 
+  observer.run(:set_paused(false))
+  observer.end_darkness()
+
   // One round confirms the reverts, and in each of the others a kiosk passes. Those that are away
   // stay silent, and the rest call in whatever WAITING says.
   for _ in 0..=rooms.size {
     for seat in 0..rooms.size {
       if not observer.screen("k{seat}").is_away { observer.run(:pass(seat)) }
+      observer.end_darkness()
     }
   }
 

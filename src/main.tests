@@ -150,7 +150,7 @@ const install = "OK install 1 /spring {digest} 4"
 
 // Adds kiosks to one room, each signed in on a connection of its name, and queues a release with a
 // waiting period of four seconds. Returns their tokens.
-fn start_rollout(kiosks: [Str]) -> Map<Text, Text> {
+fn start_rollout(kiosks: [Str], options: Str = "") -> Map<Text, Text> {
   var tokens = Map<Text, Text>()
   for name in kiosks {
     token = token_from("ADD {name} touch en hall")
@@ -158,7 +158,7 @@ fn start_rollout(kiosks: [Str]) -> Map<Text, Text> {
     tokens[name] = token
   }
 
-  expect send("staff", "RELEASE spring /spring {digest} 4") == "OK 1"
+  expect send("staff", "RELEASE spring /spring {digest} 4 {options}") == "OK 1"
   tokens
 }
 
@@ -320,6 +320,50 @@ test "a kiosk that polls as staff pause either has its order for good, or waits"
       simulate(only: [], () => tasks.all(() => send("a", "POLL"), () => send("staff", "PAUSE")))
     expect order == install or order == "OK keep factory"
     expect send("a", "POLL") == order
+  })
+}
+
+test "a kiosk goes dark while the server is down, and neither signing in nor a refusal ends that" {
+  with_server(() => {
+    tokens = start_rollout(["a", "b"], "watch=60")
+    pass("a")
+    expect send("staff", "STATUS") == "OK rolling wave=2 release=1 passed=1 waiting=1"
+    power_loss()
+    wait(61s)
+    start([])
+    reconnect(tokens)
+    for _ in 0..2 {
+      expect send("a", "HEALTHY 2") == "ERR stale"
+      expect send("staff", "STATUS") == "OK rolling wave=2 release=1 passed=1 waiting=2 dark=1"
+      expect send("staff", "WAITING").lines().map(line => line.cut(' ').0) == ["OK", "a", "b"]
+      expect send("b", "POLL") == "OK keep factory"
+      restart(tokens)
+    }
+
+    expect send("a", "POLL") == "OK keep 1 /spring {digest} 4"
+    expect send("b", "POLL") == install
+  })
+}
+
+test "a hold outlasts a restart, and requests that end it at once open just one wave" {
+  with_server(() => {
+    tokens = start_rollout(["a", "b", "c", "d", "e"], "watch=60")
+    pass("a")
+    for kiosk in ["b", "c"] { apply(kiosk) }
+    wait(61s)
+    for kiosk in ["b", "c"] { expect report_healthy(kiosk, times: 6) == "OK passed" }
+    wait(61s)
+    restart(tokens)
+    expect send("staff", "STATUS") == "OK rolling wave=2 release=1 passed=3 waiting=3 dark=3"
+    _ = simulate(
+      only: [],
+      () => tasks.all(
+        () => send("a", "POLL"),
+        () => send("b", "HEALTHY 1"),
+        () => send("staff", "AWAY c"),
+      ),
+    )
+    expect send("staff", "STATUS") == "OK rolling wave=3 release=1 passed=3 waiting=2"
   })
 }
 
