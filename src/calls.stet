@@ -55,6 +55,13 @@ pub fn run(
     succeeds and orders.is_withdrawn(state, id)
   }
 
+  // It can't pause or resume the queue, or get past a hold.
+  claim if succeeds { state.is_paused == (old state).is_paused }
+  claim if succeeds { effects.sends_nothing_held(old state, state, name, now) }
+  claim if succeeds {
+    every id: ReleaseId { effects.obeys_hold(old state, state, id, now) }
+  }
+
   claim if succeeds { effects.spares_last_screen(old state, state, name) }
   claim if succeeds { effects.moves_stage(old state, state, name, call) }
   claim if succeeds {
@@ -76,6 +83,7 @@ pub fn run(
 }
 
 fn record(edit state: State, name: Name, call: Call, now: Moment) -> Outcome {
+  claim if succeeds { effects.sends_nothing_held(old state, state, name, now) }
   claim if succeeds { effects.spares_last_screen(old state, state, name) }
   claim if succeeds { effects.moves_stage(old state, state, name, call) }
   claim if succeeds {

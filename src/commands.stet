@@ -26,6 +26,16 @@ pub fn run(edit state: State, command: Command, now: Moment, may_advance: Bool =
     succeeds and orders.is_withdrawn(state, id)
   }
 
+  // No command gets past a hold, and a pause lasts from PAUSE to RESUME.
+  claim if succeeds {
+    every id: ReleaseId { effects.obeys_hold(old state, state, id, now) }
+  }
+
+  claim if command is :pause | :resume { succeeds }
+  claim if succeeds {
+    state.is_paused == (command is :pause or ((old state).is_paused and command is not :resume))
+  }
+
   reply = match command {
     :change_fleet(name, change) => {
       outcome = fleet.change(edit state, name, change)
@@ -56,6 +66,6 @@ fn queue(edit state: State, release: Release, now: Moment) -> ReleaseId {
 
   // The wave is planned when the release's turn comes, but staff hear now if there wouldn't be one.
   _ = rollout.plan_first_wave(state, id, release.audience, now)
-  state.releases.insert(id, release)
+  state.releases.insert(id, Release { ..release, status: :queued })
   id
 }

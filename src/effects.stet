@@ -1,4 +1,5 @@
 // Terms for claims about what a request changes, and what it leaves alone.
+import ./holds
 import ./kiosks { Kiosk }
 import ./names { Name, ReleaseId }
 import ./neighbors
@@ -84,12 +85,37 @@ pub spec fn spares_last_screen(before: State, after: State, name: Name) -> Bool 
   }
 }
 
+// The kiosk wasn't first sent a release that's rolling out while the queue was on hold.
+pub spec fn sends_nothing_held(before: State, after: State, name: Name, now: Moment) -> Bool {
+  was = before.kiosks.row(name) else return false
+  kiosk = after.kiosks.row(name) else return false
+  if kiosk.content is some(id) and orders.is_new_to(was, id) and orders.is_rolling(before, id) {
+    not holds.is_held(before, id, now)
+  }
+}
+
+// The release started, opened another wave or became live.
+spec fn spreads(before: State, after: State, id: ReleaseId) -> Bool {
+  status = after.releases.row(id)?.status
+  status is some(:rolling(_) | :live) and status != before.releases.row(id)?.status
+}
+
+// The release only spread if the request left no hold on it. That's judged by the kiosks as they
+// are now and the release as it was, since nobody is dark for one that has become live.
+pub spec fn obeys_hold(before: State, after: State, id: ReleaseId, now: Moment) -> Bool {
+  if spreads(before, after, id) {
+    not holds.is_held(State { ..after, releases: before.releases }, id, now)
+  }
+}
+
 // What a call does to its kiosk's content and stage. Only POLL gives it other content, and only
 // APPLIED of that content ends a revert.
 pub spec fn moves_stage(before: State, after: State, name: Name, call: Call) -> Bool {
   was = before.kiosks.row(name) else return false
   kiosk = after.kiosks.row(name) else return false
-  :report(report, content) = call else return is_collected(after, was, kiosk)
+  :report(report, content) =
+    call else return is_collected(after, was, kiosk) or keeps_watched_content(before, was, kiosk)
+
   content == was.content and content == kiosk.content and match report {
     :applied => was.stage is not :failed and kiosk.stage is :running
     :healthy => kiosk.stage == was.stage
@@ -105,4 +131,16 @@ spec fn is_collected(state: State, was: Kiosk, kiosk: Kiosk) -> Bool {
   if kiosk.member_of != was.member_of { return false }
   if orders.is_due_revert(state, was) { return kiosk.stage is :reverting }
   kiosk.stage is :installing or (kiosk.content == was.content and kiosk.stage == was.stage)
+}
+
+// The kiosk goes on running a watched release that it has passed. Its POLL may end a hold, and so
+// make that release live and put the kiosk in the next one's first wave.
+spec fn keeps_watched_content(state: State, was: Kiosk, kiosk: Kiosk) -> Bool {
+  id = was.content else return false
+  was.good.has(id)
+    and orders.is_rolling(state, id)
+    and state.releases.row(id)?.watch is not none
+    and not orders.is_due_revert(state, was)
+    and kiosk.content == id
+    and kiosk.stage == was.stage
 }

@@ -29,6 +29,11 @@ pub fn next_order(state: State, name: Name, kiosk: Kiosk, now: Moment) -> Order 
     not neighbors.is_last_screen(state, name, kiosk.profile.room)
   }
 
+  // Nor is any kiosk while the queue is on hold.
+  claim if result.content is some(id) and is_new_to(kiosk, id) and is_rolling(state, id) {
+    not holds.is_held(state, id, now)
+  }
+
   // Nothing else holds an update back, and nothing takes back an order.
   claim every id: ReleaseId {
     if not is_due_revert(state, kiosk) and is_on_offer(state, name, kiosk, id, now) {
@@ -94,7 +99,7 @@ spec fn is_on_offer(state: State, name: Name, kiosk: Kiosk, id: ReleaseId, now: 
   is_usable(state, kiosk, id)
     and id > (kiosk.content else ReleaseId(0))
     and id > kiosk.failed_through
-    and not (is_rolling(state, id) and holds.is_on_hold(state, id, now))
+    and not (is_rolling(state, id) and holds.is_held(state, id, now))
     and not (is_rolling(state, id) and neighbors.is_last_screen(state, name, kiosk.profile.room))
 }
 

@@ -11,6 +11,8 @@ import ./state { State }
 pub fn advance(edit state: State, now: Moment) {
   claim every name: Name { effects.leaves_kiosk(old state, state, name) }
   claim every other: ReleaseId { effects.only_advances(old state, state, other) }
+  claim every other: ReleaseId { effects.obeys_hold(old state, state, other, now) }
+  claim state.is_paused == (old state).is_paused
 
   if state.is_paused { return }
   id = state.head_of_queue() else return
@@ -60,6 +62,11 @@ fn widen(edit state: State, id: ReleaseId, wave: Int, now: Moment) {
 pub fn keep_first_wave_safe(edit state: State, now: Moment) {
   claim every name: Name { effects.leaves_kiosk(old state, state, name) }
   claim every other: ReleaseId { effects.only_advances(old state, state, other) }
+  claim every other: ReleaseId {
+    identical(state.releases.row(other), (old state).releases.row(other))
+  }
+
+  claim state.is_paused == (old state).is_paused
 
   id = state.rolling() else return
   release = state.release(id)
