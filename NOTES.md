@@ -45,5 +45,5 @@ While a release with `watch=` is rolling out, a kiosk is *dark* if it's in servi
 - A kiosk is only heard from by a call that gets OK, and not by signing in. Time while the server is down counts as silence. Darkness goes by the server's clock, so setting that back shortens a silence.
 - BACK doesn't count as hearing from a kiosk, so one that's still silent is dark again at once.
 - The request that ends a hold also moves the queue on. If that's a POLL, it's answered first, so a kiosk that it puts in the next release's first wave is told at its next POLL.
-- WITHDRAW, PAUSE, FAILED and reverts are saved even when memory is short, or from a small reserve when the disk is full. If there isn't then the memory to plan the next release's first wave, that release is `blocked` until the server restarts, or staff next write something, with memory to spare.
+- WITHDRAW, PAUSE, FAILED and reverts are saved even when memory is short, or from a small reserve when the disk is full. If there isn't then the memory to plan the next release's first wave, that release is `blocked` until the server restarts, or staff next write something, with memory to spare. RESUME gets no such help, and the pause stands if it's refused.
 - Kiosks have no quota, since one could turn away a real FAILED. README.md gives the limit that comes with that.

@@ -5,6 +5,8 @@ Staff describe each kiosk and queue releases. A release starts with a small firs
 
 A kiosk in a wave isn't sent the release while its room has other kiosks in service and none of those is *steady*. A kiosk is steady unless its stage is `failed`, `recalled` or `reverting`, or it has been sent the release that's rolling out and hasn't passed it.
 
+The queue is *on hold* while staff have paused it, or a kiosk that was sent a watched release has gone dark. Then no kiosk is first sent the release that's rolling out, and no release starts, opens another wave or becomes live. Orders that were sent stand, and trials, failures, withdrawals, reverts and live releases go on.
+
 ## Running it
 `stet build` writes the server to tmp/main. Give each member of staff a token of 16 random bytes:
 
@@ -43,17 +45,31 @@ Names have 1 to 64 of `a-z 0-9 - _ .`. There's room for 5,000 kiosks and 100,000
 | `TOKEN kiosk` | Replaces its token, and replies with the new one. |
 | `AWAY kiosk`, `BACK kiosk` | Takes it out of service, so that no wave picks it or waits for it, or puts it back. |
 | `RETIRE kiosk` | Removes it. |
-| `RELEASE name location sha256 wait` | Queues a release, and replies with its id. `wait` is the waiting period in seconds, up to 30 days. To narrow who it affects, add any of `models=a,b`, `languages=…` and `rooms=…`. |
+| `RELEASE name location sha256 wait` | Queues a release, and replies with its id. `wait` is the waiting period in seconds, up to 30 days. To narrow who it affects, add any of `models=a,b`, `languages=…` and `rooms=…`. To hold it when a kiosk goes dark, add `watch=seconds`, also up to 30 days. |
 | `WITHDRAW id` | Withdraws a release for good, whether it's queued, rolling out or live. |
-| `STATUS` | Replies `idle`, `rolling wave=… release=… passed=… waiting=…`, `reverting waiting=…`, or `blocked release=…` if no safe first wave could be planned for the next release. |
-| `KIOSKS [after]`, `WAITING [after]` | Lists all the kiosks, or those that the queue is waiting for, as `kiosk model language room content stage good=… seen=… [away]`. |
-| `RELEASES [after]` | Lists the releases, as `id name location sha256 wait status`, and who each is for. |
+| `PAUSE`, `RESUME` | Puts the whole queue on hold, or ends that. A pause lasts through restarts and withdrawals. |
+| `STATUS` | Replies `idle`, `rolling wave=… release=… passed=… waiting=…`, `reverting waiting=…`, or `blocked release=…` if no safe first wave could be planned for the next release. If any kiosks are dark, `dark=…` follows `waiting=…`. During a pause every reply ends with `paused`, and the next release is `queued release=…` and never `blocked`. |
+| `KIOSKS [after]`, `WAITING [after]` | Lists all the kiosks, or those that the queue is waiting for, including the dark ones, as `kiosk model language room content stage good=… seen=… [away]`. |
+| `RELEASES [after]` | Lists the releases, as `id name location sha256 wait status`, who each is for, and any `watch=…`. |
 
 A listing is `OK n` and then n lines, at most 100. For the next page, pass the first word of the last line. A kiosk's stage is `installing`, `trying`, `running`, `failed`, `recalled` (it hasn't yet collected its revert) or `reverting`.
 
 If a wave is stuck, WAITING shows the silent kiosks. Go and look at them, and then send WITHDRAW if the update is to blame, or AWAY if it isn't.
 
 If a kiosk in service is held back for want of a steady neighbor, WAITING also lists its neighbors in service, and STATUS counts them. Get one of them working, or take them out of service. A first wave's last spare can't be marked AWAY, but it can be retired if that leaves the room one kiosk.
+
+### Watching a release
+A kiosk that an update kills can't send FAILED. So while a release with `watch=` is rolling out, a kiosk is *dark* if it's in service, has been sent that release, and hasn't had a call answered with OK for more than `watch` seconds. That includes one that has passed. Signing in isn't a call. A release's `watch` can't be changed later.
+
+**To choose `watch`,** start from the longest that a working kiosk goes without calling, including while it downloads, applies and reboots, and add a margin for a few missed calls. Keep it well under the waiting period, so that a kiosk that dies just after passing is dark before the next wave can pass. For kiosks that poll every minute and a waiting period of an hour, try `watch=300`. One that's too short only holds the queue until the kiosks call. One that's too long lets a deadly release spread.
+
+Darkness takes `watch` seconds to show, so the next wave may have been sent the release by then, and nobody is watched once the release is live. Time while the server is down or can't save calls counts as silence, and so does a night with the kiosks switched off.
+
+**If a kiosk is dark,** STATUS counts it and WAITING lists it, with when it was last `seen`. Go and look at it:
+- If the update is to blame, send WITHDRAW. The next release then waits until the kiosk confirms its revert or is marked AWAY.
+- If it's something else, such as a pulled plug, get the kiosk calling again, or mark it AWAY. The queue moves on by itself once none is dark, and that may make the release live, so send PAUSE first if you aren't sure yet.
+
+RESUME doesn't clear darkness, and a kiosk that's still silent is dark again after BACK. While a first wave is open, AWAY brings in a stand-in, and is refused if there's no safe one.
 
 ### Kiosks
 `content` is a release's id, or `factory` for what the kiosk came with.
@@ -66,14 +82,16 @@ If a kiosk in service is held back for want of a steady neighbor, WAITING also l
 | `HEALTHY content` | Replies `trying` or `passed`. To pass, keep this up for `wait` seconds, with no gap of more than a quarter of that. |
 | `FAILED content` | Says that it couldn't be applied, or has stopped working. POLL next. |
 
-Poll every minute or so, and after `ERR stale`.
+Poll every minute or so, even after passing a trial, and after `ERR stale`.
 
 ## What's proved, checked and tested
 Proved, for requests that don't panic, and taking the store's tables on trust:
 - The order that POLL collects never names a withdrawn release, and no request can undo a withdrawal.
 - An order only names a release whose saved lists allow the kiosk's model, language and room. While that release is rolling out, the kiosk also has to be in one of its waves. No write gives a kiosk any other release.
 - No request first sends a kiosk a release that's rolling out while it has neighbors in service and none of them is steady.
-- Unless a kiosk is due a revert, the order that's worked out for it is never for older content than it was last sent. If there's a release that it may run, newer than that and than any that has failed on it, and the rule above doesn't hold it back, the order is to install that release or a newer one. That POLL then replies with this order is only tested.
+- During a pause, no request first sends a kiosk a release that's rolling out, and no release starts, opens another wave or becomes live. Nor is a release first sent, widened or made live while a kiosk is dark for it, unless that same request ends the darkness. That no other release starts meanwhile is checked at run time, as below. That just the calls that get OK count as hearing from a kiosk is only tested.
+- Only PAUSE and RESUME begin and end a pause. What's said below about WITHDRAW, FAILED and reverts is just as true during a hold.
+- Unless a kiosk is due a revert, the order that's worked out for it is never for older content than it was last sent. If there's a release that it may run, newer than that and than any that has failed on it, and neither its neighbors nor a hold keep it from that release, the order is to install that release or a newer one. That POLL then replies with this order is only tested.
 - WITHDRAW withdraws any release, and a kiosk's FAILED withdraws the one it was given if that's rolling out. That the store then saves this is only tested.
 - A kiosk is told to revert just when its content has failed, been withdrawn or stopped suiting it, or it hasn't confirmed its last revert. Only its own APPLIED confirms one. Each time, it's sent to the last release on its record of passes that it may still run. Until that record holds 64, a release only leaves it by being withdrawn or failing on that kiosk. That the record is in order, and drops its oldest when it's full, is only tested.
 - In any history of requests, a release only becomes good for a kiosk by that kiosk's HEALTHY for that release. Its accepted HEALTHY reports for it since its last APPLIED must span the whole waiting period, and leave no more than a quarter of it silent at a stretch. No other request, from anyone, starts or lengthens its streak.
@@ -86,17 +104,17 @@ Checked at run time on every change, and nothing is saved if a check fails:
 - When any wave opens, each room with several kiosks in service has one in service that's in no wave or has passed. It's proved that the check of the rooms means this. When it runs is only tested.
 - A kiosk only joins a wave of a release that's for it, and stays there, with the same description, until the rollout ends.
 - A release only spreads once each kiosk in its waves has passed or been marked away. It leaves its first wave only when every affected model and language has passed, and no failure of it can be saved while it goes on rolling out.
-- Releases roll out one at a time, in order. Their content and waiting period never change, and who they're for can only shrink.
+- Releases roll out one at a time, in order. Their content, waiting period and watch never change, and who they're for can only shrink.
 
 The rest is only tested:
 - Parsing and the wording of replies, and that no reply to a caller who has signed in depends on another's token.
-- That a safe first wave is found when there is one, that a later wave is as large as it may be, who WAITING lists, and that the queue keeps moving, so that a release that has started becomes live if every kiosk in service behaves. Random histories are compared with a separate record of the rules, and test/largest_fleet.py takes 5,000 kiosks through a rollout on the built server.
+- That a safe first wave is found when there is one, that a later wave is as large as it may be, who WAITING lists and STATUS counts, and that the queue keeps moving: the request that ends a hold moves it on, and a release that has started becomes live if there's no pause and every kiosk in service behaves and isn't dark. Random histories are compared with a separate record of the rules, and test/largest_fleet.py takes 5,000 kiosks through a rollout on the built server. slow/dark_fleet.py, which is run by hand, has them all go dark.
 - That confirmed writes survive crashes and power failures.
-- That WITHDRAW, FAILED and reverts get through when room is short. src/talk.tests fills a fake disk, test/short_of_room.py fills the built server's memory, and test/many_connections.py takes all of its connections and leaves them idle. They can't if the disk refuses every write, if its reserve is used up, or if every connection is busy. Kiosks have no quota, so one faulty kiosk can cause either of the last two. The reserve is about 1.3 MB, or some 10,000 calls.
+- That WITHDRAW, PAUSE, FAILED and reverts get through when room is short. src/talk.tests fills a fake disk, test/short_of_room.py fills the built server's memory, and test/many_connections.py takes all of its connections and leaves them idle. They can't if the disk refuses every write, if its reserve is used up, or if every connection is busy. Kiosks have no quota, so one faulty kiosk can cause either of the last two. The reserve is about 1.3 MB, or some 10,000 calls.
 
 ## The code, in src/
 - **main**, **talk**, **sessions**, **tokens** and **protocol** take connections, sign callers in and parse their lines.
-- **commands**, **fleet** and **queries** serve staff. **calls** serves kiosks, and **orders** decides what each should run. **neighbors** says when one has to wait for its room's sake.
+- **commands**, **fleet** and **queries** serve staff. **calls** serves kiosks, and **orders** decides what each should run. **neighbors** says when one has to wait for its room's sake, and **holds** when the whole queue has to.
 - **rollout** moves the queue along, with waves from **first_wave**, **wave_search** and **later_waves**.
 - **state** holds the saved **kiosks** and **releases**, and **safety** and **saved_waves** have the rules for every change. **trial** judges healthy reports.
 - **effects** and **evidence** are only for proofs: what each request may change, and what it takes to pass a trial.
