@@ -1,7 +1,7 @@
 # Notes
 
 ## Open questions about the spec
-None.
+- What should `first=` do when it names every kiosk in service of a shared room, or leaves no safe way to cover the other models and languages? The ticket puts every named kiosk in the first wave, and rules 3, 4 and 9 forbid that wave. For now such a release doesn't start: RELEASE gets `ERR no_safe_wave`, and one that's already queued is `blocked`. The other choice is to leave a named kiosk out, which would weaken rule 14.
 
 ## Rules that must always hold
 1. Silence never counts as a successful trial. A wave only opens after the kiosks before it have reported healthy throughout the waiting period, apart from any that staff have marked away.
@@ -17,6 +17,7 @@ None.
 11. If the queue isn't paused, and every kiosk in service calls in often enough not to be dark, does as it's told and stays healthy, a release that has started becomes live.
 12. While the queue is on hold, no kiosk is first sent a release that's rolling out, and no release starts, opens another wave or becomes live.
 13. A hold never delays a failure, a withdrawal or a revert.
+14. When a release starts, each kiosk named in its `first=` that's in service, and that the release is for, is in its first wave.
 
 A kiosk's *neighbors* are the others in its room. It's *steady* unless its stage is `failed`, `recalled` or `reverting`, or it has been sent the release that's rolling out and hasn't passed it.
 
@@ -27,7 +28,9 @@ While a release with `watch=` is rolling out, a kiosk is *dark* if it's in servi
 - Releases roll out one at a time, in order. The next doesn't start until every kiosk in service has confirmed any revert that it's due, and the queue isn't paused.
 - A first wave covers each model and each language, and not every pairing of the two. If none can do that and also spare a kiosk in each room, the release is refused, and staff can split it by model or language.
 - The kiosk that a room keeps out of a first wave has to be in service, but needn't be affected by the release. A room's only kiosk may be in the wave.
-- A first wave prefers kiosks that have called in the last ten minutes, and rooms where another one has too. The search for it gives up after 20,000 tries, even if there is a safe wave. The release then gets `ERR gave_up`, or is `blocked` if it was already queued.
+- Apart from the kiosks named in `first=`, a first wave prefers those that have called in the last ten minutes, and rooms where another one has too. The search for it gives up after 20,000 tries, even if there is a safe wave. The release then gets `ERR gave_up`, or is `blocked` if it was already queued.
+- `first=` goes by the fleet as it is when the release starts, so a name that was retired and added again before then means the new kiosk. A kiosk that was passed over can still be picked like any other, as a stand-in or for a later wave.
+- A RELEASE with several faults gets the first of `bad`, `exists`, `full`, `missing`, and what planning its wave finds.
 - While a first wave is open, it gains any kiosks that a change to the fleet calls for, such as a stand-in for one that's away. That goes on during a hold, even if all of its kiosks have passed. If it can't stay safe, the change is refused.
 - A kiosk in a wave can't be described or retired until that rollout ends. It stays in the wave if it's marked away.
 - In later waves the rooms take turns, and each room's last untouched kiosk goes last. A later wave has twice as many kiosks as have passed, or as many as rule 9 allows if that's fewer.
