@@ -63,6 +63,7 @@ fn queue(edit state: State, release: Release, now: Moment) -> ReleaseId {
   id = ReleaseId(state.releases.size() + 1)
   if state.releases.has_conflict(id, release) { fail Rejection.exists }
   if state.releases.size() >= max_releases { fail Rejection.full }
+  if not release.first.all(name => state.kiosks.has(name)) { fail Rejection.missing }
 
   // The wave is planned when the release's turn comes, but staff hear now if there wouldn't be one.
   _ = rollout.plan_first_wave(state, id, release.audience, now)

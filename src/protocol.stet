@@ -38,7 +38,7 @@ pub fn parse(line: [u8]) -> Request {
     ["BACK", kiosk] => fleet_change(kiosk, :back)
     ["TOKEN", kiosk] => :command(:new_token(parse_name(kiosk)))
     ["RELEASE", name, location, digest, wait, ..] => {
-      (audience, watch) = parse_options(words[5..])
+      (audience, watch, first) = parse_options(words[5..])
       :command(:queue(Release {
         name: parse_name(name),
         location: Location.of(location) else fail Rejection.bad,
@@ -46,6 +46,7 @@ pub fn parse(line: [u8]) -> Request {
         wait: parse_seconds(wait),
         audience,
         watch,
+        first,
       }))
     }
     ["WITHDRAW", id] => :command(:withdraw(parse_id(id)))
@@ -100,8 +101,8 @@ fn parse_content(word: Str) -> ReleaseId? {
 }
 
 // Each word is like "models=touch,wall" or "watch=60", and each kind may be given once.
-fn parse_options(words: [Str]) -> (Audience, WaitSeconds?) {
-  var audience = Audience {}, watch: WaitSeconds? = none
+fn parse_options(words: [Str]) -> (Audience, WaitSeconds?, Set<Name>) {
+  var audience = Audience {}, watch: WaitSeconds? = none, first = Set<Name>()
   for word in words {
     (kind, rest) = word.cut('=')
     value = rest else fail Rejection.bad
@@ -110,15 +111,19 @@ fn parse_options(words: [Str]) -> (Audience, WaitSeconds?) {
       "languages" if audience.languages is :any_name => audience.languages = parse_selection(value)
       "rooms" if audience.rooms is :any_name => audience.rooms = parse_selection(value)
       "watch" if watch is none => watch = parse_seconds(value)
+      "first" if first.is_empty() => first = parse_names(value)
       else => fail Rejection.bad
     }
   }
 
-  (audience, watch)
+  (audience, watch, first)
 }
 
-fn parse_selection(list: Str) -> Selection {
+fn parse_selection(list: Str) -> Selection { :only(parse_names(list)) }
+
+// Returns at least one name.
+fn parse_names(list: Str) -> Set<Name> {
   var names = Set<Name>()
   for name in list.split(',') { names.add(parse_name(name)) }
-  :only(names)
+  names
 }

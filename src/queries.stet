@@ -96,12 +96,15 @@ fn release_line(id: ReleaseId, release: Release) -> Text {
     + selection_field("models", release.audience.models)
     + selection_field("languages", release.audience.languages)
     + selection_field("rooms", release.audience.rooms)
+    + (if release.first.is_empty() { "" } else { names_field("first", release.first) })
     + if release.watch is some(seconds) { " watch={seconds}" } else { "" }
 }
 
 fn selection_field(kind: Str, selection: Selection) -> Text {
   match selection {
     :any_name => ""
-    :only(names) => " {kind}={names.keys().sorted().join(",")}"
+    :only(names) => names_field(kind, names)
   }
 }
+
+fn names_field(kind: Str, names: Set<Name>) -> Text { " {kind}={names.keys().sorted().join(",")}" }

@@ -24,6 +24,7 @@ pub data Release {
   audience: Audience,
   status: Status = :queued,
   watch: WaitSeconds? = none,  // How long a kiosk that has been sent it may be silent.
+  first: Set<Name> = Set(),    // The kiosks that staff want in its first wave.
 }
 
 pub fn Status.describe(self) -> Text {

@@ -18,6 +18,7 @@ pub fn keeps_releases(before: State, after: State) -> Bool {
       and release.digest == earlier.digest
       and release.wait == earlier.wait
       and release.watch == earlier.watch
+      and release.first == earlier.first
       and is_within(release.audience.models, earlier.audience.models)
       and is_within(release.audience.languages, earlier.audience.languages)
       and is_within(release.audience.rooms, earlier.audience.rooms)

@@ -118,7 +118,7 @@ test "a release's audience may shrink, but nothing else about it can change" {
   _ = museum.queue("spring", "models=touch,wall languages=en rooms=hall")
   release = museum.state.release(spring)
   var edited = copy release
-  way = each(0..=7)
+  way = each(0..=8)
   match way {
     0 => edited.audience.models = :only(Set.of<Name>(["touch"]))
     1 => edited.audience.models = :any_name
@@ -127,6 +127,7 @@ test "a release's audience may shrink, but nothing else about it can change" {
     4 => edited.location = "/other"
     5 => edited.digest = "f".repeat(64)
     6 => edited.watch = 60
+    7 => edited.first = Set.of<Name>(["a"])
     else => edited.wait = 1
   }
 

@@ -72,7 +72,7 @@ pub State is saved_state.Stored {
 
     is_as_queued = safety.keeps_releases(before, after)
     tx.guard_rule(
-      "a release keeps its content, wait and watch, and its audience never grows",
+      "a release keeps its content, wait, watch and first kiosks, and its audience never grows",
       is_as_queued,
     )
 
