@@ -66,7 +66,7 @@ fn queue(edit state: State, release: Release, now: Moment) -> ReleaseId {
   if not release.first.all(name => state.kiosks.has(name)) { fail Rejection.missing }
 
   // The wave is planned when the release's turn comes, but staff hear now if there wouldn't be one.
-  _ = rollout.plan_first_wave(state, id, release.audience, now)
+  _ = rollout.plan_first_wave(state, id, release, now)
   state.releases.insert(id, Release { ..release, status: :queued })
   id
 }

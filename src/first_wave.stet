@@ -9,7 +9,7 @@ pub data Candidate {
   name: Name,
   profile: Profile,
   is_affected: Bool = true,
-  is_member: Bool = false,  // It's in one of this release's waves already.
+  is_member: Bool = false,  // It's in one of this release's waves already, or has to be.
   is_away: Bool = false,    // Staff have said that it's out of service.
   is_quiet: Bool = false,   // It hasn't called in lately.
 }

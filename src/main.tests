@@ -313,6 +313,43 @@ test "a pause lasts through a restart, and so does its end" {
   })
 }
 
+test "a named kiosk goes first after a restart" {
+  with_server(() => {
+    var tokens = Map<Text, Text>()
+    for (name, room) in [("door", "lobby"), ("east", "atrium"), ("west", "atrium")] {
+      token = token_from("ADD {name} touch en {room}")
+      expect send(name, "KIOSK {name} {token}") == "OK"
+      tokens[name] = token
+    }
+
+    expect send("staff", "PAUSE") == "OK"
+    expect send("staff", "RELEASE spring /spring {digest} 40 first=west") == "OK 1"
+    expect send("west", "POLL") == "OK keep factory"
+    restart(tokens)
+    expect send("staff", "RESUME") == "OK"
+    expect send("staff", "WAITING").lines().map(line => line.cut(' ').0) == ["OK", "west"]
+    expect send("west", "POLL") == "OK install 1 /spring {digest} 40"
+  })
+}
+
+test "if staff name a kiosk as others send its room's spare away, one of them is refused" {
+  with_server(() => {
+    for kiosk in ["a touch en hall", "b touch en hall", "c touch en loft"] {
+      _ = token_from("ADD {kiosk}")
+    }
+
+    sign_in_staff("other")
+    replies = simulate(
+      only: [],
+      () => tasks.all(
+        () => send("staff", "RELEASE spring /spring {digest} 4 first=b"),
+        () => send("other", "AWAY a"),
+      ),
+    )
+    expect replies == ("OK 1", "ERR no_safe_wave") or replies == ("ERR no_safe_wave", "OK")
+  })
+}
+
 test "a kiosk that polls as staff pause either has its order for good, or waits" {
   with_server(() => {
     _ = start_rollout(["a", "b"])

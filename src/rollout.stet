@@ -4,7 +4,7 @@ import ./first_wave { Candidate }
 import ./holds
 import ./later_waves
 import ./names { Name, ReleaseId }
-import ./releases { Audience }
+import ./releases { Release }
 import ./state { State }
 
 // Does whatever has become possible. Nothing here is driven by time alone, so there's no timer.
@@ -36,7 +36,7 @@ fn start_next(edit state: State, now: Moment) {
   if release.status is not :queued or state.is_waiting() { return }
 
   // If the fleet has changed so that no wave is safe, the release waits for it to change again.
-  wave = plan_first_wave(state, id, release.audience, now) catch _ { return }
+  wave = plan_first_wave(state, id, release, now) catch _ { return }
   open_wave(edit state, id, 1, wave.keys())
 }
 
@@ -49,7 +49,7 @@ fn widen(edit state: State, id: ReleaseId, wave: Int, now: Moment) {
     state.releases.put(id, release)
   }
 
-  members = later_waves.pick(candidates(state, id, release.audience, now), passed.size)
+  members = later_waves.pick(candidates(state, id, release, now), passed.size)
   if members.is_empty() {
     state.set_status(id, :live)
   } else {
@@ -72,22 +72,28 @@ pub fn keep_first_wave_safe(edit state: State, now: Moment) {
   release = state.release(id)
   if release.status is not :rolling(1) { return }
 
-  wave = plan_first_wave(state, id, release.audience, now)
+  wave = plan_first_wave(state, id, release, now)
   open_wave(edit state, id, 1, wave.keys())
 }
 
-pub fn plan_first_wave(state: State, id: ReleaseId, audience: Audience, now: Moment) -> Set<Name> {
-  first_wave.pick(candidates(state, id, audience, now))
+pub fn plan_first_wave(state: State, id: ReleaseId, release: Release, now: Moment) -> Set<Name> {
+  first_wave.pick(candidates(state, id, release, now))
 }
 
-fn candidates(state: State, id: ReleaseId, audience: Audience, now: Moment) -> List<Candidate> {
-  state.kiosks.all().to_list().map(((name, kiosk)) => Candidate {
-    name,
-    profile: kiosk.profile,
-    is_affected: audience.includes(kiosk.profile),
-    is_member: kiosk.is_member_of(id),
-    is_away: kiosk.is_away,
-    is_quiet: kiosk.is_quiet(now),
+// The kiosks that staff named count as members until the release starts, so that its first wave is
+// planned around them. After that, a name gives a kiosk no place.
+fn candidates(state: State, id: ReleaseId, release: Release, now: Moment) -> List<Candidate> {
+  state.kiosks.all().to_list().map(((name, kiosk)) => {
+    is_affected = release.audience.includes(kiosk.profile)
+    is_named = release.status is :queued and release.first.has(name)
+    Candidate {
+      name,
+      profile: kiosk.profile,
+      is_affected,
+      is_member: kiosk.is_member_of(id) or (is_named and is_affected and not kiosk.is_away),
+      is_away: kiosk.is_away,
+      is_quiet: kiosk.is_quiet(now),
+    }
   })
 }
 
