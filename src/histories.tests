@@ -8,6 +8,7 @@ type Kind = Int where 0 <= it <= 1
 type Room = Int where 0 <= it <= 2
 type Number = Int where 1 <= it <= 4
 type Watch = Int where 1 <= it <= 300
+type Seats = List<Seat> where it.size <= 3
 data Place { model: Kind, language: Kind, room: Room }
 type Target = everyone | model(Kind) | language(Kind) | room(Room)
 
@@ -18,6 +19,7 @@ type Step =
   | away(Seat)
   | back(Seat)
   | queue(Target, Watch?)
+  | queue_named(Target, Watch?, Seats)
   | withdraw(Number)
   | set_paused(Bool)
   | poll(Seat)
@@ -44,11 +46,13 @@ data Observer {
   museum: Museum = Museum {},
   screens: Map<Text, Screen> = Map(),
   targets: List<Target> = [],
+  named: List<List<Text>> = [],  // Each release's first=.
   watches: Map<Text, Watch> = Map(),
   withdrawn: Set<Text> = Set(),
   is_paused: Bool = false,
   statuses: List<Text> = [],  // Each release's, after the last request.
-  wave: Text = "",            // The wave that was open at the last check,
+  release: Text = "",         // The release that was rolling out at the last check,
+  wave: Text = "",            // its open wave,
   reached: List<Text> = [],   // and the kiosks that the release had reached.
 }
 
@@ -85,7 +89,8 @@ fn Observer.run(edit self, step: Step) {
     :retire(seat) => if @accepts("RETIRE k{seat}") { _ = @screens.swap_remove("k{seat}") }
     :away(seat) => if @accepts("AWAY k{seat}") { @screen("k{seat}").is_away = true }
     :back(seat) => if @accepts("BACK k{seat}") { @screen("k{seat}").is_away = false }
-    :queue(target, watch) => @queue(target, watch)
+    :queue(target, watch) => @queue(target, watch, [])
+    :queue_named(target, watch, seats) => @queue(target, watch, seats.map(seat => "k{seat}"))
     :set_paused(is_paused) => {
       expect @accepts(if is_paused { "PAUSE" } else { "RESUME" })
       @is_paused = is_paused
@@ -109,11 +114,29 @@ fn Observer.run(edit self, step: Step) {
   @check_blocked()
 }
 
-fn Observer.queue(edit self, target: Target, watch: Watch?) {
-  option = if watch is some(seconds) { " watch={seconds}" } else { "" }
-  if not @museum.queue("r{@targets.size}", target.words() + option).starts_with("OK") { return }
+fn Observer.queue(edit self, target: Target, watch: Watch?, named: [Text]) {
+  options = target.words()
+    + (if watch is some(seconds) { " watch={seconds}" } else { "" })
+    + if named.is_empty() { "" } else { " first={named.join(",")}" }
+  reply = @museum.queue("r{@targets.size}", options)
+  expect reply == @reply_to_queue(target, named)
+  if not reply.starts_with("OK") { return }
   @targets.push(target)
+  @named.push(named)
   if watch is some(seconds) { @watches["{@targets.size}"] = seconds }
+}
+
+fn Observer.reply_to_queue(self, target: Target, named: [Text]) -> Text {
+  if named.any(name => not @screens.has(name)) { return "ERR missing" }
+  if not @screens.any((_, screen) => target.includes(screen.place)) { return "ERR nobody" }
+  if @has_safe_first_wave(target, named) { "OK {@targets.size + 1}" } else { "ERR no_safe_wave" }
+}
+
+// The named kiosks that have to be in the first wave of a release that starts now.
+fn Observer.due_first(self, target: Target, named: [Text]) -> List<Text> {
+  named.filter(name => {
+    @screens.get(name) is some(it) and not it.is_away and target.includes(it.place)
+  })
 }
 
 // Notes that a call of the kiosk's got OK.
@@ -332,6 +355,7 @@ fn Observer.check_waves(edit self) {
   @check_waiting(id, members)
   earlier = replace(edit @reached, members)
   is_new = replace(edit @wave, wave) != wave
+  has_just_started = replace(edit @release, id) != id
   if wave != "wave=1" {
     joined = members.filter(name => not earlier.has(name))
     expect members.size == earlier.size + joined.size
@@ -340,8 +364,24 @@ fn Observer.check_waves(edit self) {
     return
   }
 
-  target = @targets[(id.to_int() else panic("that isn't an id")) - 1]
-  expect is_safe_first_wave(target, inside, outside)
+  at = (id.to_int() else panic("that isn't an id")) - 1
+  expect is_safe_first_wave(@targets[at], inside, outside)
+  due = if has_just_started { @due_first(@targets[at], @named[at]) } else { earlier }
+  @check_places(members, due)
+}
+
+// A first wave has the kiosks that are due a place, and others only for what those leave untried.
+fn Observer.check_places(self, members: [Text], due: [Text]) {
+  expect due.all(name => members.has(name))
+  testers = due.filter_map(name => {
+    if @screens.get(name) is some(it) and not it.is_away { some(it.place) } else { none }
+  })
+
+  for name, screen in @screens {
+    if due.has(name) or not members.has(name) { continue }
+    expect testers.all(place => place.model != screen.place.model)
+      or testers.all(place => place.language != screen.place.language)
+  }
 }
 
 // A later wave takes no whole room, and is as large as it can be without doing so.
@@ -389,16 +429,23 @@ fn Observer.check_blocked(edit self) {
   expect status.ends_with(" paused") == @is_paused
   expect not status.starts_with(if @is_paused { "OK blocked" } else { "OK queued" })
   id = status.strip_prefix("OK blocked release=")?.to_int() else return
-  target = @targets[id - 1]
-  screens = @screens.values()
-  for bits in 1..1 << screens.size {
+  expect not @has_safe_first_wave(@targets[id - 1], @named[id - 1])
+}
+
+fn Observer.has_safe_first_wave(self, target: Target, named: [Text]) -> Bool {
+  due = @due_first(target, named)
+  entries = @screens.entry_list()
+  for bits in 1..1 << entries.size {
     var inside = List<Screen>(), outside = List<Screen>()
-    for i, screen in screens {
-      if (bits >> i) % 2 == 1 { inside.push(screen) } else { outside.push(screen) }
+    for i, entry in entries {
+      is_inside = (bits >> i) % 2 == 1 or due.has(entry.key)
+      if is_inside { inside.push(entry.value) } else { outside.push(entry.value) }
     }
 
-    expect not is_safe_first_wave(target, inside, outside)
+    if is_safe_first_wave(target, inside, outside) { return true }
   }
+
+  false
 }
 
 fn is_safe_first_wave(target: Target, inside: [Screen], outside: [Screen]) -> Bool {
@@ -433,6 +480,22 @@ test "no history breaks a rule" (places: [Place; 5], watch: Watch?, steps: Steps
   observer.finish()
 }
 
+// The pause lets the fleet change between the naming and the start.
+test "no history breaks a rule for a release that names kiosks" (
+  places: [Place; 6],
+  target: Target,
+  seats: Seats,
+  steps: Steps,
+) {
+  set_time_limit(120s)
+  var observer = Observer {}
+  for seat, place in places { observer.run(:add(seat, place)) }
+  observer.run(:set_paused(true))
+  observer.run(:queue_named(target, none, seats))
+  for step in steps { observer.run(step) }
+  observer.finish()
+}
+
 type Upsets = List<Upset> where it.size <= 20
 type Upset = away(Seat) | back(Seat) | poll(Seat) | break_down(Seat) | pass(Seat) | pause
 
@@ -440,6 +503,7 @@ type Upset = away(Seat) | back(Seat) | poll(Seat) | break_down(Seat) | pass(Seat
 test "a release that has started becomes live once every kiosk in service behaves" (
   rooms: [Room; 6],
   watch: Watch?,
+  seats: Seats,
   upsets: Upsets,
 ) {
   set_time_limit(120s)
@@ -448,7 +512,9 @@ test "a release that has started becomes live once every kiosk in service behave
     observer.run(:add(seat, Place { model: 0, language: 0, room }))
   }
 
-  observer.run(:queue(:everyone, watch))
+  // If the names fill a room, they're refused, and the release goes without.
+  observer.run(:queue_named(:everyone, watch, seats))
+  if observer.targets.is_empty() { observer.run(:queue(:everyone, watch)) }
   for upset in upsets {
     match upset {
       :away(seat) => observer.run(:away(seat))
