@@ -1,5 +1,6 @@
 #!/usr/bin/env python3
 # Runs the built server with the largest fleet: a whole rollout, a failed one, a kill, and the reverts.
+# The failed one names as many first kiosks as fit in a request.
 # Then the whole fleet shares a room, where all but the first wave fail.
 import asyncio
 import os
@@ -8,6 +9,7 @@ import time
 
 KIOSKS = 5000
 AT_ONCE = 500
+MAX_LINE = 4096
 STAFF_TOKEN = "0123456789abcdef"
 DIGEST = "ab" * 32
 PORT = int(os.environ["PORT"])
@@ -98,8 +100,17 @@ async def before_the_kill():
             sizes.append(len(wave))
         assert sizes == [40, 80, 240, 720, 2160, 1760], sizes
 
-        await ann.expect(f"RELEASE second /r2 {DIGEST} 2", "OK 2")
+        request, named = f"RELEASE second /r2 {DIGEST} 2 first=k1", {"k1"}
+        for name in [f"k{i}" for i in range(2, KIOSKS) if i % 8]:  # Each room keeps a spare.
+            if len(f"{request},{name}") <= MAX_LINE:
+                request += f",{name}"
+                named.add(name)
+        await ann.expect(request.replace("k9,", "k0,"), "ERR no_safe_wave")
+        await ann.expect(request, "OK 2")
         wave = await ann.waiting()
+        assert named <= set(wave)
+        untried_models = [0, 8, 16, 24, 32]
+        assert sorted(int(name[1:]) % 40 for name in set(wave) - named) == untried_models
         await for_each_kiosk(wave, lambda kiosk: obey(kiosk, "install", 2))
         await for_each_kiosk(wave[:1], lambda kiosk: kiosk.expect("FAILED 2", "OK"))
         return wave
