@@ -76,6 +76,13 @@ pub fn run(
     every id: ReleaseId { effects.keeps_wait(old state, state, id) }
   }
 
+  // A release that it starts has the named kiosks in its first wave.
+  claim if succeeds {
+    every id: ReleaseId {
+      every kiosk: Name { effects.starts_with_named(old state, state, id, kiosk) }
+    }
+  }
+
   outcome = record(edit state, name, call, now)
   frees_queue = outcome.frees_queue or holds.may_free_queue(state, state.kiosk(name))
   if may_advance and frees_queue { rollout.advance(edit state, now) }

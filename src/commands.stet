@@ -36,6 +36,13 @@ pub fn run(edit state: State, command: Command, now: Moment, may_advance: Bool =
     state.is_paused == (command is :pause or ((old state).is_paused and command is not :resume))
   }
 
+  // A release that it starts has the named kiosks in its first wave.
+  claim if succeeds {
+    every id: ReleaseId {
+      every kiosk: Name { effects.starts_with_named(old state, state, id, kiosk) }
+    }
+  }
+
   reply = match command {
     :change_fleet(name, change) => {
       outcome = fleet.change(edit state, name, change)

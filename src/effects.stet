@@ -5,6 +5,7 @@ import ./names { Name, ReleaseId }
 import ./neighbors
 import ./orders
 import ./protocol { Call }
+import ./releases
 import ./state { State }
 import ./trial
 
@@ -91,6 +92,20 @@ pub spec fn sends_nothing_held(before: State, after: State, name: Name, now: Mom
   kiosk = after.kiosks.row(name) else return false
   if kiosk.content is some(id) and orders.is_new_to(was, id) and orders.is_rolling(before, id) {
     not holds.is_held(before, id, now)
+  }
+}
+
+// If the release started, this kiosk is in its first wave, so long as it's named, in service and
+// one that the release is for.
+pub spec fn starts_with_named(before: State, after: State, id: ReleaseId, name: Name) -> Bool {
+  release = after.releases.row(id) else return true
+  kiosk = after.kiosks.row(name) else return true
+  if before.releases.row(id)?.status is none | some(:queued)
+      and release.status is :rolling(_) | :live
+      and release.first.has(name)
+      and not kiosk.is_away
+      and releases.is_for(release.audience, kiosk.profile) {
+    release.status is :rolling(1) and kiosk.member_of == id
   }
 }
 

@@ -21,6 +21,7 @@ pub fn pick(fleet: [Candidate]) -> Set<Name> {
     covers_everything(fleet, result)
       and spares_every_room(fleet, result)
       and has_only_affected(fleet, result)
+      and has_every_member(fleet, result)
   }
 
   if not fleet.any(kiosk => kiosk.is_affected) { fail Rejection.nobody }
@@ -60,6 +61,12 @@ pub spec fn spares_every_room(fleet: [Candidate], wave: Set<Name>) -> Bool {
 pub spec fn has_only_affected(fleet: [Candidate], wave: Set<Name>) -> Bool {
   every name in wave {
     any kiosk in fleet { kiosk.name == name and kiosk.is_affected }
+  }
+}
+
+pub spec fn has_every_member(fleet: [Candidate], wave: Set<Name>) -> Bool {
+  every kiosk in fleet {
+    if kiosk.is_member and kiosk.is_affected { wave.has(kiosk.name) }
   }
 }
 

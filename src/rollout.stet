@@ -12,6 +12,10 @@ pub fn advance(edit state: State, now: Moment) {
   claim every name: Name { effects.leaves_kiosk(old state, state, name) }
   claim every other: ReleaseId { effects.only_advances(old state, state, other) }
   claim every other: ReleaseId { effects.obeys_hold(old state, state, other, now) }
+  claim every other: ReleaseId {
+    every name: Name { effects.starts_with_named(old state, state, other, name) }
+  }
+
   claim state.is_paused == (old state).is_paused
 
   if state.is_paused { return }
@@ -31,6 +35,17 @@ pub fn withdraw(edit state: State, id: ReleaseId, failed_on: Name?) {
 }
 
 fn start_next(edit state: State, now: Moment) {
+  claim every name: Name { effects.leaves_kiosk(old state, state, name) }
+  claim every other: ReleaseId {
+    (old state).releases.row(other)?.status is some(:queued)
+      or identical(state.releases.row(other), (old state).releases.row(other))
+  }
+
+  claim every other: ReleaseId { effects.only_advances(old state, state, other) }
+  claim every other: ReleaseId {
+    every name: Name { effects.starts_with_named(old state, state, other, name) }
+  }
+
   id = state.head_of_queue() else return
   release = state.release(id)
   if release.status is not :queued or state.is_waiting() { return }
@@ -38,10 +53,25 @@ fn start_next(edit state: State, now: Moment) {
   // If the fleet has changed so that no wave is safe, the release waits for it to change again.
   wave = plan_first_wave(state, id, release, now) catch _ { return }
   open_wave(edit state, id, 1, wave.keys())
+  prove every name in wave { state.kiosks.row(name)?.member_of == id }
+  prove identical(state.releases.row(id), some(Release { ..release, status: :rolling(1) }))
+  prove every other: ReleaseId {
+    other == id or identical(state.releases.row(other), (old state).releases.row(other))
+  }
+
+  prove every name: Name { effects.starts_with_named(old state, state, id, name) }
 }
 
 // Follows a wave that has passed with the next one, or finishes the rollout.
 fn widen(edit state: State, id: ReleaseId, wave: Int, now: Moment) {
+  claim every name: Name { effects.leaves_kiosk(old state, state, name) }
+  claim every other: ReleaseId {
+    other == id or identical(state.releases.row(other), (old state).releases.row(other))
+  }
+
+  claim effects.keeps_wait(old state, state, id)
+  claim state.releases.row(id)?.status is some(:rolling(_) | :live)
+
   passed = state.kiosks.all().values().filter(kiosk => kiosk.has_passed(id))
   var release = state.release(id)
   if wave == 1 {
@@ -77,6 +107,16 @@ pub fn keep_first_wave_safe(edit state: State, now: Moment) {
 }
 
 pub fn plan_first_wave(state: State, id: ReleaseId, release: Release, now: Moment) -> Set<Name> {
+  claim if succeeds and release.status is :queued {
+    every name in release.first {
+      if state.kiosks.row(name) is some(kiosk)
+          and not kiosk.is_away
+          and releases.is_for(release.audience, kiosk.profile) {
+        result.has(name)
+      }
+    }
+  }
+
   first_wave.pick(candidates(state, id, release, now))
 }
 
@@ -99,6 +139,7 @@ fn candidates(state: State, id: ReleaseId, release: Release, now: Moment) -> Lis
 
 fn open_wave(edit state: State, id: ReleaseId, wave: Int, members: [Name]) {
   claim every kiosk: Name { effects.leaves_kiosk(old state, state, kiosk) }
+  claim every member in members { state.kiosks.row(member)?.member_of == id }
 
   state.set_status(id, :rolling(wave))
   for name in members {

@@ -23,14 +23,17 @@ type Search {
   choices: List<Choice> = [],
   needs: List<Need> = [],
   rooms: List<Room> = [],
-  wave: Set<Name> = Set(),
+  wave: Set<Name> = Set(),  // The kiosks that the search has added to the members.
   tries_left: Int,
 }
 
 pub fn find(fleet: [Candidate], max_tries: Int = usual_max_tries) -> Set<Name> {
+  claim if succeeds { first_wave.has_every_member(fleet, result) }
+
   var search = Search.start(fleet, max_tries)
   if not search.complete() { fail Rejection.no_safe_wave }
-  search.wave
+  members = fleet.filter(kiosk => kiosk.is_member and kiosk.is_affected)
+  Set.of(members.map(member => member.name)).union(search.wave)
 }
 
 fn Search.start(fleet: [Candidate], max_tries: Int) -> Search {
@@ -45,7 +48,6 @@ fn Search.start(fleet: [Candidate], max_tries: Int) -> Search {
     model = number(edit need_numbers, "model {kiosk.profile.model}")
     language = number(edit need_numbers, "language {kiosk.profile.language}")
     search.needs.grow_to(need_numbers.size, Need {})
-    if kiosk.is_member { search.wave.add(kiosk.name) }
     if kiosk.is_away { continue }
 
     for need in [model, language] {
