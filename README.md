@@ -1,7 +1,7 @@
 # Kiosk Update Waves
 A TCP queue that releases content updates to museum kiosks in widening waves.
 
-Staff describe each kiosk and queue releases. A release starts with a small first wave that covers every affected model and language, and leaves a kiosk out in each room that has several. When every kiosk in a wave has stayed healthy for the waiting period, the next one opens, which also leaves a kiosk out in each room that has several in service. If one fails, the release is withdrawn, and each kiosk that took it is sent back to its own last good release.
+Staff describe each kiosk and queue releases. A release starts with a small first wave that covers every affected model and language, and leaves a kiosk out in each room that has several. Staff can name kiosks to be in it. When every kiosk in a wave has stayed healthy for the waiting period, the next one opens, which also leaves a kiosk out in each room that has several in service. If one fails, the release is withdrawn, and each kiosk that took it is sent back to its own last good release.
 
 A kiosk in a wave isn't sent the release while its room has other kiosks in service and none of those is *steady*. A kiosk is steady unless its stage is `failed`, `recalled` or `reverting`, or it has been sent the release that's rolling out and hasn't passed it.
 
@@ -45,18 +45,30 @@ Names have 1 to 64 of `a-z 0-9 - _ .`. There's room for 5,000 kiosks and 100,000
 | `TOKEN kiosk` | Replaces its token, and replies with the new one. |
 | `AWAY kiosk`, `BACK kiosk` | Takes it out of service, so that no wave picks it or waits for it, or puts it back. |
 | `RETIRE kiosk` | Removes it. |
-| `RELEASE name location sha256 wait` | Queues a release, and replies with its id. `wait` is the waiting period in seconds, up to 30 days. To narrow who it affects, add any of `models=a,b`, `languages=…` and `rooms=…`. To hold it when a kiosk goes dark, add `watch=seconds`, also up to 30 days. |
+| `RELEASE name location sha256 wait` | Queues a release, and replies with its id. `wait` is the waiting period in seconds, up to 30 days. To narrow who it affects, add any of `models=a,b`, `languages=…` and `rooms=…`. To say which kiosks get it first, add `first=a,b`. To hold it when a kiosk goes dark, add `watch=seconds`, also up to 30 days. |
 | `WITHDRAW id` | Withdraws a release for good, whether it's queued, rolling out or live. |
 | `PAUSE`, `RESUME` | Puts the whole queue on hold, or ends that. A pause lasts through restarts and withdrawals. |
 | `STATUS` | Replies `idle`, `rolling wave=… release=… passed=… waiting=…`, `reverting waiting=…`, or `blocked release=…` if no safe first wave could be planned for the next release. If any kiosks are dark, `dark=…` follows `waiting=…`. During a pause every reply ends with `paused`, and the next release is `queued release=…` and never `blocked`. |
 | `KIOSKS [after]`, `WAITING [after]` | Lists all the kiosks, or those that the queue is waiting for, including the dark ones, as `kiosk model language room content stage good=… seen=… [away]`. |
-| `RELEASES [after]` | Lists the releases, as `id name location sha256 wait status`, who each is for, and any `watch=…`. |
+| `RELEASES [after]` | Lists the releases, as `id name location sha256 wait status`, who each is for, and any `first=…` and `watch=…`. |
 
 A listing is `OK n` and then n lines, at most 100. For the next page, pass the first word of the last line. A kiosk's stage is `installing`, `trying`, `running`, `failed`, `recalled` (it hasn't yet collected its revert) or `reverting`.
 
 If a wave is stuck, WAITING shows the silent kiosks. Go and look at them, and then send WITHDRAW if the update is to blame, or AWAY if it isn't.
 
 If a kiosk in service is held back for want of a steady neighbor, WAITING also lists its neighbors in service, and STATUS counts them. Get one of them working, or take them out of service. A first wave's last spare can't be marked AWAY, but it can be retired if that leaves the room one kiosk.
+
+### Naming the first kiosks
+A kiosk can report healthy while it shows the wrong captions. To see a release for yourself before it spreads, name some kiosks that you can get to:
+
+    RELEASE spring /spring.zip … 600 first=door,west
+
+They're in its first wave, even if they haven't called lately, and the server adds others for any models and languages that they leave untried. From then on they're like any other kiosk. The next wave opens as soon as the first has passed, so if you need longer to look, send PAUSE once they have the release.
+
+- Each name has to be in the fleet, or the reply is `ERR missing`. One that's given twice counts once.
+- A named kiosk is passed over if, when the release starts, it's away, retired or not one that the release is for. Its name gives it no place later.
+- **Don't name a whole room.** One with several kiosks still has to keep one in service out of the first wave. If your names don't allow that, the reply is `ERR no_safe_wave`. If that only comes about while the release is queued, it's `blocked` when its turn comes, and later releases wait behind it. Give the room a spare, or WITHDRAW the release.
+- The list never changes. To name other kiosks, WITHDRAW the release and queue it under a new name.
 
 ### Watching a release
 A kiosk that an update kills can't send FAILED. So while a release with `watch=` is rolling out, a kiosk is *dark* if it's in service, has been sent that release, and hasn't had a call answered with OK for more than `watch` seconds. That includes one that has passed. Signing in isn't a call. A release's `watch` can't be changed later.
@@ -95,6 +107,7 @@ Proved, for requests that don't panic, and taking the store's tables on trust:
 - WITHDRAW withdraws any release, and a kiosk's FAILED withdraws the one it was given if that's rolling out. That the store then saves this is only tested.
 - A kiosk is told to revert just when its content has failed, been withdrawn or stopped suiting it, or it hasn't confirmed its last revert. Only its own APPLIED confirms one. Each time, it's sent to the last release on its record of passes that it may still run. Until that record holds 64, a release only leaves it by being withdrawn or failing on that kiosk. That the record is in order, and drops its oldest when it's full, is only tested.
 - In any history of requests, a release only becomes good for a kiosk by that kiosk's HEALTHY for that release. Its accepted HEALTHY reports for it since its last APPLIED must span the whole waiting period, and leave no more than a quarter of it silent at a stretch. No other request, from anyone, starts or lengthens its streak.
+- When a release starts, each kiosk on its saved `first=` list that's in service, and that the release is for, is in its first wave. That the saved list is the one that staff typed, and that a name gives no place later, are only tested.
 - A later wave has at most twice as many kiosks as have passed. Counting the passes is only tested.
 - No staff request runs until the library has accepted a staff token on that connection. Each call of a kiosk's is checked against the hash of its present token, and a refusal says only that they don't match. That leaves out timing.
 - A kiosk's call can't add, remove, describe or report for any other kiosk, change its own description, or queue a release. It can only withdraw the release that it was given, by FAILED, and not once that's live.
@@ -104,11 +117,11 @@ Checked at run time on every change, and nothing is saved if a check fails:
 - When any wave opens, each room with several kiosks in service has one in service that's in no wave or has passed. It's proved that the check of the rooms means this. When it runs is only tested.
 - A kiosk only joins a wave of a release that's for it, and stays there, with the same description, until the rollout ends.
 - A release only spreads once each kiosk in its waves has passed or been marked away. It leaves its first wave only when every affected model and language has passed, and no failure of it can be saved while it goes on rolling out.
-- Releases roll out one at a time, in order. Their content, waiting period and watch never change, and who they're for can only shrink.
+- Releases roll out one at a time, in order. Their content, waiting period, watch and `first=` list never change, and who they're for can only shrink.
 
 The rest is only tested:
 - Parsing and the wording of replies, and that no reply to a caller who has signed in depends on another's token.
-- That a safe first wave is found when there is one, that a later wave is as large as it may be, who WAITING lists and STATUS counts, and that the queue keeps moving: the request that ends a hold moves it on, and a release that has started becomes live if there's no pause and every kiosk in service behaves and isn't dark. Random histories are compared with a separate record of the rules, and test/largest_fleet.py takes 5,000 kiosks through a rollout on the built server. slow/dark_fleet.py, which is run by hand, has them all go dark.
+- That a safe first wave is found when there is one, that it only adds to the named kiosks for what they leave untried, that a later wave is as large as it may be, who WAITING lists and STATUS counts, and that the queue keeps moving: the request that ends a hold moves it on, and a release that has started becomes live if there's no pause and every kiosk in service behaves and isn't dark. Random histories are compared with a separate record of the rules, and test/largest_fleet.py takes 5,000 kiosks through a rollout on the built server. slow/dark_fleet.py, which is run by hand, has them all go dark.
 - That confirmed writes survive crashes and power failures.
 - That WITHDRAW, PAUSE, FAILED and reverts get through when room is short. src/talk.tests fills a fake disk, test/short_of_room.py fills the built server's memory, and test/many_connections.py takes all of its connections and leaves them idle. They can't if the disk refuses every write, if its reserve is used up, or if every connection is busy. Kiosks have no quota, so one faulty kiosk can cause either of the last two. The reserve is about 1.3 MB, or some 10,000 calls.
 
