@@ -97,27 +97,30 @@ RESUME doesn't clear darkness, and a kiosk that's still silent is dark again aft
 Poll every minute or so, even after passing a trial, and after `ERR stale`.
 
 ## What's proved, checked and tested
-Proved, for requests that don't panic, and taking the store's tables on trust:
-- The order that POLL collects never names a withdrawn release, and no request can undo a withdrawal.
-- An order only names a release whose saved lists allow the kiosk's model, language and room. While that release is rolling out, the kiosk also has to be in one of its waves. No write gives a kiosk any other release.
+The proofs are about a request once it has been parsed, and what it does to the server's records. They leave out requests that panic, and take the store's tables on trust. For all of them, it's only tested that kiosks and releases are saved as staff typed them, that a change reaches the disk, and that POLL's reply gives the order that was worked out, with the right location and digest.
+
+Proved:
+- No order names a withdrawn release, and no request can undo a withdrawal.
+- A kiosk is only given a release that's for its model, language and room. While that release is rolling out, the kiosk also has to be in one of its waves.
 - No request first sends a kiosk a release that's rolling out while it has neighbors in service and none of them is steady.
-- During a pause, no request first sends a kiosk a release that's rolling out, and no release starts, opens another wave or becomes live. Nor is a release first sent, widened or made live while a kiosk is dark for it, unless that same request ends the darkness. That no other release starts meanwhile is checked at run time, as below. That just the calls that get OK count as hearing from a kiosk is only tested.
-- Only PAUSE and RESUME begin and end a pause. What's said below about WITHDRAW, FAILED and reverts is just as true during a hold.
-- Unless a kiosk is due a revert, the order that's worked out for it is never for older content than it was last sent. If there's a release that it may run, newer than that and than any that has failed on it, and neither its neighbors nor a hold keep it from that release, the order is to install that release or a newer one. That POLL then replies with this order is only tested.
-- WITHDRAW withdraws any release, and a kiosk's FAILED withdraws the one it was given if that's rolling out. That the store then saves this is only tested.
-- A kiosk is told to revert just when its content has failed, been withdrawn or stopped suiting it, or it hasn't confirmed its last revert. Only its own APPLIED confirms one. Each time, it's sent to the last release on its record of passes that it may still run. Until that record holds 64, a release only leaves it by being withdrawn or failing on that kiosk. That the record is in order, and drops its oldest when it's full, is only tested.
-- In any history of requests, a release only becomes good for a kiosk by that kiosk's HEALTHY for that release. Its accepted HEALTHY reports for it since its last APPLIED must span the whole waiting period, and leave no more than a quarter of it silent at a stretch. No other request, from anyone, starts or lengthens its streak.
-- When a release starts, each kiosk on its saved `first=` list that's in service, and that the release is for, is in its first wave. That the saved list is the one that staff typed, and that a name gives no place later, are only tested.
-- A later wave has at most twice as many kiosks as have passed. Counting the passes is only tested.
-- No staff request runs until the library has accepted a staff token on that connection. Each call of a kiosk's is checked against the hash of its present token, and a refusal says only that they don't match. That leaves out timing.
+- Only PAUSE and RESUME begin and end a pause. During one, no kiosk is first sent a release that's rolling out, and no release starts, opens another wave or becomes live.
+- While a kiosk is dark for a release, that release isn't sent to another kiosk, and doesn't open another wave or become live. Which calls count as hearing from a kiosk is only tested.
+- Unless a kiosk is due a revert, its order is never for older content than it was last sent. If it may run newer releases, its order is to install the newest that neither its neighbors nor a hold keep from it. The exception is a kiosk on which a live release has failed, which skips that one and older ones until BACK. That it skips just those is only tested.
+- WITHDRAW withdraws any release, and a kiosk's FAILED withdraws the one it was given if that's rolling out. A hold stops neither of them, nor a revert. That a kiosk's other valid reports are accepted, including FAILED for a live release, is only tested.
+- A kiosk's order is a revert just when its content has failed, been withdrawn or stopped suiting it, or it hasn't confirmed its last revert. Only its own APPLIED confirms one.
+- A revert is to the last release on the kiosk's record of passes that it may still run. Until that record holds 64, a release only leaves it by being withdrawn or failing on that kiosk. That the record is in order, and drops its oldest when it's full, is only tested.
+- A kiosk only passes a release by its own HEALTHY reports for that release. The ones accepted since its last APPLIED must span the whole waiting period, with no gap of more than a quarter of it. No other request, from anyone, counts toward a pass.
+- When a release starts, each kiosk on its `first=` list that's in service, and that the release is for, is in its first wave. That a name gives no place later is only tested.
+- The plan for a later wave has at most twice as many kiosks as have passed. Counting the passes, and that no other kiosk joins the wave, are only tested.
+- No staff request runs until the server library has accepted a staff token on that connection. Each call of a kiosk's is checked against the saved hash of its token, and a refusal says only that they don't match, though how long it takes isn't covered. Hashing the tokens, and that TOKEN stops the old one from working, are only tested.
 - A kiosk's call can't add, remove, describe or report for any other kiosk, change its own description, or queue a release. It can only withdraw the release that it was given, by FAILED, and not once that's live.
 
-Checked at run time on every change, and nothing is saved if a check fails:
-- When a first wave opens, and after each change to the fleet while it's open, its saved members cover every affected model and language, and each shared room that it touches has a kiosk in service outside it. It's proved that the check of the rooms means this, and that the check of a planned wave does. When they run is only tested.
-- When any wave opens, each room with several kiosks in service has one in service that's in no wave or has passed. It's proved that the check of the rooms means this. When it runs is only tested.
+Checked at run time, and nothing is saved if a check fails. It's proved that a wave that passes the first two checks spares its rooms as they say. That the checks run whenever they should is only tested.
+- When a first wave opens, and after each change to the fleet while it's open, its kiosks in service cover every affected model and language, and each shared room that it touches has a kiosk in service outside it.
+- When any wave opens, each room with several kiosks in service has one in service that's in no wave or has passed.
 - A kiosk only joins a wave of a release that's for it, and stays there, with the same description, until the rollout ends.
-- A release only spreads once each kiosk in its waves has passed or been marked away. It leaves its first wave only when every affected model and language has passed, and no failure of it can be saved while it goes on rolling out.
-- Releases roll out one at a time, in order. Their content, waiting period, watch and `first=` list never change, and who they're for can only shrink.
+- A release only opens another wave or becomes live once each kiosk in its waves has passed or been marked away. It leaves its first wave only when every affected model and language has passed, and no failure of it can be saved while it goes on rolling out.
+- Releases roll out one at a time, in order, so none starts while a kiosk is dark. Their content, waiting period, watch and `first=` list never change, and who they're for can only shrink.
 
 The rest is only tested:
 - Parsing and the wording of replies, and that no reply to a caller who has signed in depends on another's token.
