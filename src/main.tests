@@ -1,7 +1,7 @@
 // These tests run the real main on a simulated network, disk and clock.
 import tasks
 import server/scenarios {
-  checkpoint, close, power_loss, send_sigterm, set_disk_fault, start, wait, write_bytes,
+  checkpoint, close, move_clock, power_loss, send_sigterm, set_disk_fault, start, wait, write_bytes,
 }
 import ./museum { digest }
 
@@ -462,5 +462,68 @@ test "a retired kiosk's connection stops working, even if its name is used again
     expect send("staff", "RETIRE a") == "OK"
     _ = token_from("ADD a touch en hall")
     expect is_denied("a", "POLL")
+  })
+}
+
+// ## Setting the clock
+
+// West has applied release 1, whose waiting period is 40 seconds. Returns the kiosks' tokens.
+fn start_west_on_trial() -> Map<Text, Text> {
+  var tokens = Map<Text, Text>()
+  for (name, room) in [("door", "lobby"), ("east", "atrium"), ("west", "atrium")] {
+    token = token_from("ADD {name} touch en {room}")
+    expect send(name, "KIOSK {name} {token}") == "OK"
+    tokens[name] = token
+  }
+
+  expect send("staff", "RELEASE spring /spring {digest} 40 first=west") == "OK 1"
+  expect send("west", "POLL") == "OK install 1 /spring {digest} 40"
+  expect send("west", "APPLIED 1") == "OK"
+  tokens
+}
+
+fn report_after(silence: Duration) -> Text {
+  wait(silence)
+  send("west", "HEALTHY 1")
+}
+
+// West reports every five seconds, and doesn't pass.
+fn keep_trying(times: Int) {
+  for _ in 0..times { expect report_after(5s) == "OK trying" }
+}
+
+test "setting the clock back doesn't hide a silence" {
+  with_server(() => {
+    _ = start_west_on_trial()
+    keep_trying(times: 8)
+    move_clock(-30s)
+    expect report_after(36s) == "OK trying"
+    expect send("staff", "STATUS") == "OK rolling wave=1 release=1 passed=0 waiting=1"
+    expect send("door", "POLL") == "OK keep factory"
+    keep_trying(times: 7)
+    expect report_after(5s) == "OK passed"
+  })
+}
+
+test "setting the clock forward doesn't shorten a trial" {
+  with_server(() => {
+    _ = start_west_on_trial()
+    keep_trying(times: 1)
+    for _ in 0..5 {
+      move_clock(9s)
+      expect send("west", "HEALTHY 1") == "OK trying"
+    }
+  })
+}
+
+test "a trial goes on through a restart, however the clock was set before it began" {
+  step = each(0s, -30s, -1h, 1h)
+  with_server(() => {
+    tokens = start_west_on_trial()
+    move_clock(step)
+    keep_trying(times: 3)
+    restart(tokens)
+    keep_trying(times: 5)
+    expect report_after(5s) == "OK passed"
   })
 }
