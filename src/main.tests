@@ -527,3 +527,55 @@ test "a trial goes on through a restart, however the clock was set before it beg
     expect report_after(5s) == "OK passed"
   })
 }
+
+type Tenths = Int where 0 <= it <= 20
+
+// What happens between two of a kiosk's reports.
+type Interval =
+  | silence(Tenths)
+  | clock_back(by: Tenths, silence: Tenths)
+  | clock_forward(by: Tenths, silence: Tenths)
+  | restart(silence: Tenths)
+
+type Intervals = List<Interval> where it.size <= 8
+
+// Whether reports at these times, in milliseconds, end with four seconds that have no gap over one.
+fn is_whole_trial(times: [Int]) -> Bool {
+  var length = 0
+  for i in 1..times.size {
+    gap = times[i] - times[i - 1]
+    length = if gap > 1_000 { 0 } else { length + gap }
+  }
+
+  length >= 4_000
+}
+
+test "whatever the clock says, a pass takes a whole trial in real time" (intervals: Intervals) {
+  with_server(() => {
+    tokens = start_rollout(["a", "b"])
+    apply("a")
+    var heard = List<Int>(), since_clock_was_set = List<Int>()
+    for interval in intervals + List.filled(6, Interval.silence(8)) {
+      match interval {
+        :silence(silence) => wait(100ms * silence)
+        :clock_back(by, silence) | :clock_forward(by, silence) => {
+          move_clock(100ms * if interval is :clock_back(_, _) { -by } else { by })
+          since_clock_was_set.clear()
+          wait(100ms * silence)
+        }
+        :restart(silence) => {
+          restart(tokens)
+          wait(100ms * silence)
+        }
+      }
+
+      heard.push(checkpoint().since)
+      since_clock_was_set.push(checkpoint().since)
+      reply = send("a", "HEALTHY 1")
+      if reply == "OK passed" { break }
+      expect reply == "OK trying" and not is_whole_trial(since_clock_was_set)
+    }
+
+    expect is_whole_trial(heard)
+  })
+}
