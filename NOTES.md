@@ -18,6 +18,7 @@
 12. While the queue is on hold, no kiosk is first sent a release that's rolling out, and no release starts, opens another wave or becomes live.
 13. A hold never delays a failure, a withdrawal or a revert.
 14. When a release starts, each kiosk named in its `first=` that's in service, and that the release is for, is in its first wave.
+15. Setting the clock while the server runs never helps a kiosk pass a trial.
 
 A kiosk's *neighbors* are the others in its room. It's *steady* unless its stage is `failed`, `recalled` or `reverting`, or it has been sent the release that's rolling out and hasn't passed it.
 
@@ -44,7 +45,7 @@ While a release with `watch=` is rolling out, a kiosk is *dark* if it's in servi
 - A kiosk's last good release is the newest that it passed itself, that hasn't been withdrawn or failed on it, and that suits its present description. It remembers 64, whatever its description was, and with none left it goes back to its factory content.
 - When a live release fails on a kiosk, only that kiosk goes back, and it isn't offered that one or an older one as an update until staff send BACK.
 - A withdrawal doesn't cover another release with the same digest. If one part of a split release fails, staff have to withdraw the others.
-- If the clock goes back between two healthy reports, the trial starts again.
+- A trial also starts again if the clock shows an earlier time than at the last healthy report, or one more than a quarter of the waiting period later, however little time seems to have gone by. The machine may have been asleep.
 - A kiosk is only heard from by a call that gets OK, and not by signing in. Time while the server is down counts as silence. Darkness goes by the server's clock, so setting that back shortens a silence.
 - BACK doesn't count as hearing from a kiosk, so one that's still silent is dark again at once.
 - The request that ends a hold also moves the queue on. If that's a POLL, it's answered first, so a kiosk that it puts in the next release's first wave is told at its next POLL.

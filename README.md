@@ -96,6 +96,8 @@ RESUME doesn't clear darkness, and a kiosk that's still silent is dark again aft
 
 Poll every minute or so, even after passing a trial, and after `ERR stale`.
 
+A trial goes by the time that really passes. Setting the server's clock while it runs may start a trial again, and never brings a pass nearer. **Across a restart the server can only go by its clock.** If that's set between a kiosk's last report before the restart and its first one after, it can hide a silence, or add up to a quarter of the waiting period.
+
 ## What's proved, checked and tested
 The proofs are about a request once it has been parsed, and what it does to the server's records. They leave out requests that panic, and take the store's tables on trust. For all of them, it's only tested that kiosks and releases are saved as staff typed them, that a change reaches the disk, and that POLL's reply gives the order that was worked out, with the right location and digest.
 
@@ -109,7 +111,7 @@ Proved:
 - WITHDRAW withdraws any release, and a kiosk's FAILED withdraws the one it was given if that's rolling out. A hold stops neither of them, nor a revert. That a kiosk's other valid reports are accepted, including FAILED for a live release, is only tested.
 - A kiosk's order is a revert just when its content has failed, been withdrawn or stopped suiting it, or it hasn't confirmed its last revert. Only its own APPLIED confirms one.
 - A revert is to the last release on the kiosk's record of passes that it may still run. Until that record holds 64, a release only leaves it by being withdrawn or failing on that kiosk. That the record is in order, and drops its oldest when it's full, is only tested.
-- A kiosk only passes a release by its own HEALTHY reports for that release. The ones accepted since its last APPLIED must span the whole waiting period, with no gap of more than a quarter of it. No other request, from anyone, counts toward a pass.
+- A kiosk only passes a release by its own HEALTHY reports for that release. The ones accepted since its last APPLIED must span the whole waiting period, with no gap of more than a quarter of it. That's by the machine's steady clock, which can't be set, except that a gap with a restart in it goes by the ordinary one. No other request, from anyone, counts toward a pass.
 - When a release starts, each kiosk on its `first=` list that's in service, and that the release is for, is in its first wave. That a name gives no place later is only tested.
 - The plan for a later wave has at most twice as many kiosks as have passed. Counting the passes, and that no other kiosk joins the wave, are only tested.
 - No staff request runs until the server library has accepted a staff token on that connection. Each call of a kiosk's is checked against the saved hash of its token, and a refusal says only that they don't match, though how long it takes isn't covered. Hashing the tokens, and that TOKEN stops the old one from working, are only tested.

@@ -7,23 +7,31 @@ import ./orders
 import ./protocol { Call }
 import ./releases
 import ./state { State }
-import ./trial
+import ./trial { Reading }
 
 // The kiosk wasn't added, removed or edited, except to put it in a wave.
 pub spec fn leaves_kiosk(before: State, after: State, name: Name) -> Bool {
   was = before.kiosks.row(name) else return after.kiosks.row(name) is none
   after.kiosks.row(name) is some(kiosk)
     and identical(kiosk, Kiosk { ..was, member_of: kiosk.member_of })
+    and keeps_last_healthy(before, after, name)
 }
 
 // The kiosk's content, its trial and its passes are as they were, and a new kiosk has none.
 pub spec fn leaves_progress(before: State, after: State, name: Name) -> Bool {
   kiosk = after.kiosks.row(name) else return true
   if before.kiosks.row(name) is some(was) {
-    kiosk.content == was.content and kiosk.stage == was.stage and kiosk.good == was.good
+    kiosk.content == was.content
+      and kiosk.stage == was.stage
+      and kiosk.good == was.good
+      and keeps_last_healthy(before, after, name)
   } else {
     kiosk.content is none and kiosk.stage is :running and kiosk.good.size == 0
   }
+}
+
+spec fn keeps_last_healthy(before: State, after: State, name: Name) -> Bool {
+  after.last_healthy.row(name) == before.last_healthy.row(name)
 }
 
 // The release wasn't queued, removed or withdrawn. It may have moved along, if it hadn't ended.
@@ -49,22 +57,24 @@ pub spec fn moves_trial(
   after: State,
   name: Name,
   call: Call,
-  now: Moment,
+  now: Reading,
   id: ReleaseId,
 ) -> Bool {
   was = before.kiosks.row(name) else return false
   kiosk = after.kiosks.row(name) else return false
   if call == :report(:healthy, id) and was.is_on_trial(id) {
     release = before.releases.row(id) else return false
-    streak = trial.extend(was.streak(), now, release.wait)
+    streak = trial.extend(was.streak(), before.last_healthy.row(name), now, release.wait)
     if streak.has_passed(release.wait) { return kiosk.good.has(id) }
-    return kiosk.is_on_trial(id) and kiosk.streak() == streak
+    return kiosk.is_on_trial(id)
+      and kiosk.streak() == streak
+      and after.last_healthy.row(name) == now
   }
 
   if kiosk.good.has(id) and not was.good.has(id) { return false }
   if not kiosk.is_on_trial(id) { return true }
   if call == :report(:applied, id) { return kiosk.streak() is none }
-  was.is_on_trial(id) and kiosk.streak() == was.streak()
+  was.is_on_trial(id) and kiosk.streak() == was.streak() and keeps_last_healthy(before, after, name)
 }
 
 // The kiosk only forgets a good release that has been withdrawn or has failed on it, unless its

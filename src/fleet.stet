@@ -14,6 +14,7 @@ pub fn change(edit state: State, name: Name, change: FleetChange) -> Text {
     :retire => {
       _ = outside_waves(state, name)
       state.kiosks.remove(name)
+      state.last_healthy.remove(name)
     }
     :away => state.kiosks.put(name, Kiosk { ..state.kiosk(name), is_away: true })
     // It may have been repaired, so it gets another try at the releases that failed on it.

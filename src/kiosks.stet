@@ -1,7 +1,7 @@
 // What the server knows about one kiosk.
 import ./names { Name, ReleaseId, WaitSeconds }
 import ./tokens { TokenHash }
-import ./trial { Streak }
+import ./trial { Reading, Streak }
 
 const quiet_after = 10m
 
@@ -50,8 +50,9 @@ pub spec fn Kiosk.streak(self) -> Streak? {
 }
 
 // Counts a healthy report, and returns whether it completes the trial of the kiosk's content.
-pub fn Kiosk.extend_trial(edit self, now: Moment, wait: WaitSeconds) -> Bool {
-  streak = trial.extend(if @stage is :trying(earlier) { earlier } else { none }, now, wait)
+pub fn Kiosk.extend_trial(edit self, previous: Reading?, now: Reading, wait: WaitSeconds) -> Bool {
+  streak =
+    trial.extend(if @stage is :trying(earlier) { earlier } else { none }, previous, now, wait)
   @stage = :trying(streak)
   streak.has_passed(wait)
 }

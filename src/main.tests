@@ -528,6 +528,28 @@ test "a trial goes on through a restart, however the clock was set before it beg
   })
 }
 
+test "a silence that only the wall clock shows, as if the machine slept, starts the trial again" {
+  with_server(() => {
+    _ = start_west_on_trial()
+    keep_trying(times: 8)
+    move_clock(1h)
+    keep_trying(times: 8)
+    expect report_after(5s) == "OK passed"
+  })
+}
+
+test "a clock that was set back before the last report doesn't hide a silence across a restart" {
+  with_server(() => {
+    tokens = start_west_on_trial()
+    keep_trying(times: 7)
+    move_clock(-30s)
+    keep_trying(times: 1)
+    restart(tokens)
+    expect report_after(31s) == "OK trying"
+    keep_trying(times: 7)
+  })
+}
+
 type Tenths = Int where 0 <= it <= 20
 
 // What happens between two of a kiosk's reports.

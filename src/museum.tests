@@ -7,10 +7,16 @@ import ./protocol
 import ./queries
 import ./rejection { Rejection }
 import ./state { State }
+import ./trial { Reading }
 
 pub const digest = "0123456789abcdef0123456789abcdef0123456789abcdef0123456789abcdef"
 
 pub data Museum { state: State = State {}, now: Moment = Moment.epoch() }
+
+// A museum's two clocks always agree. main.tests has the tests in which they don't.
+pub fn reading_at(now: Moment) -> Reading {
+  Reading { wall: now, steady: MonotonicTime.distant_past() + (now - Moment.epoch()) }
+}
 
 // Each line is a kiosk's name, model, language and room.
 pub fn Museum.of(lines: [Str]) -> Museum {
@@ -30,7 +36,7 @@ pub fn Museum.staff(edit self, line: Str) -> Text {
 
 pub fn Museum.call(edit self, kiosk: Str, line: Str) -> Text {
   :call(call) = protocol.parse(line) else panic("{line} isn't for a kiosk")
-  @change((state, now) => calls.run(edit state, kiosk, call, now))
+  @change((state, now) => calls.run(edit state, kiosk, call, now, reading_at(now)))
 }
 
 fn Museum.change(edit self, apply: fn(edit State, Moment) -> Text fails Rejection) -> Text {

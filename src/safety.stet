@@ -55,8 +55,8 @@ pub fn halts_on_failure(before: State, after: State) -> Bool {
   })
 }
 
-pub fn extends_streaks(before: State, after: State, time: Moment) -> Bool {
-  after.kiosks.all_changes(before.kiosks, (_, was, now) => {
+pub fn extends_streaks(before: State, after: State) -> Bool {
+  after.kiosks.all_changes(before.kiosks, (name, was, now) => {
     kiosk = now else return true
     :trying(streak) = kiosk.stage else return true
     earlier = was else return false
@@ -64,23 +64,27 @@ pub fn extends_streaks(before: State, after: State, time: Moment) -> Bool {
     if earlier.stage == kiosk.stage { return true }
     id = kiosk.content else return false
     wait = after.release(id).wait
+    previous = before.last_healthy.get(name)
+    time = after.last_healthy.get(name) else return false
     match earlier.stage {
-      :running => streak == trial.extend(none, time, wait)
-      :trying(shorter) => streak == trial.extend(shorter, time, wait)
+      :running => streak == trial.extend(none, previous, time, wait)
+      :trying(shorter) => streak == trial.extend(shorter, previous, time, wait)
       :installing | :reverting | :failed => false
     }
   })
 }
 
-pub fn earns_each_pass(before: State, after: State, time: Moment) -> Bool {
-  after.kiosks.all_changes(before.kiosks, (_, was, now) => {
+pub fn earns_each_pass(before: State, after: State) -> Bool {
+  after.kiosks.all_changes(before.kiosks, (name, was, now) => {
     kiosk = now else return true
     earlier = was else return kiosk.good.is_empty()
     kiosk.good.all(id => {
       if earlier.has_passed(id) { return true }
       :trying(streak) = earlier.stage else return false
       wait = after.release(id).wait
-      earlier.content == id and trial.extend(streak, time, wait).has_passed(wait)
+      previous = before.last_healthy.get(name)
+      time = after.last_healthy.get(name) else return false
+      earlier.content == id and trial.extend(streak, previous, time, wait).has_passed(wait)
     })
   })
 }

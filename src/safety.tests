@@ -1,5 +1,5 @@
 // These tests break each rule on purpose, which the commands never do.
-import ./museum { Museum }
+import ./museum { Museum, reading_at }
 import ./names { Name }
 import ./releases { Release, Status }
 import ./trial { Streak }
@@ -70,7 +70,8 @@ fn allows_streak(before: State, id: ReleaseId, streak: Streak) -> Bool {
   var after = copy before
   give(edit after, "a", id)
   after.edit_kiosk("a", kiosk => { kiosk.stage = :trying(streak) })
-  extends_streaks(before, after, streak.latest)
+  after.last_healthy.put("a", reading_at(streak.latest))
+  extends_streaks(before, after)
 }
 
 test "a withdrawn release can't be given out, or brought back" {

@@ -7,6 +7,7 @@ import ./rejection { Rejection }
 import ./releases { Release, Status }
 import ./safety
 import ./saved_waves
+import ./trial { Reading }
 
 pub const max_kiosks = 5_000
 pub const max_releases = 100_000
@@ -25,6 +26,9 @@ pub data State {
   releases: store.Table<ReleaseId, Release, store.InMemory, ReleaseIndexes> =
     store.Table(max_rows: max_releases),
   is_paused: Bool = false,  // Staff have put the whole queue on hold.
+
+  // When each kiosk last sent a report that counted toward a trial, since the server started.
+  last_healthy: store.Table<Name, Reading, store.Unsaved> = store.Table(),
 }
 
 pub State is store.Tables
@@ -55,12 +59,12 @@ pub State is saved_state.Stored {
     is_halted = safety.halts_on_failure(before, after)
     tx.guard_rule("a release stops rolling out when it fails", is_halted)
 
-    is_extended = safety.extends_streaks(before, after, tx.now)
+    is_extended = safety.extends_streaks(before, after)
     kept_extended =
       tx.keeps_rule("a streak only grows by a report at a time, on the same content", is_extended)
     proved require kept_extended
 
-    is_earned = safety.earns_each_pass(before, after, tx.now)
+    is_earned = safety.earns_each_pass(before, after)
     kept_earned = tx.keeps_rule("a release is only good after a trial", is_earned)
     proved require kept_earned
 

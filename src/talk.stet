@@ -15,6 +15,7 @@ import ./rejection { Rejection }
 import ./rollout
 import ./sessions { KioskPass, Session }
 import ./state { database }
+import ./trial
 
 const max_line_size = 4_096
 
@@ -104,13 +105,18 @@ fn save_command(command: Command, may_advance: Bool) -> Text {
 fn save_call(pass: KioskPass, call: Call, may_advance: Bool) -> Text {
   database.change(rules.no_caller(), (state, tx) => {
     // The kiosk's token is checked again for each call.
-    claim before calls.run(_, caller, _, _, _) {
+    claim before calls.run(_, caller, _, _, _, _) {
       last KioskPass.verify returned verified and verified == caller
+    }
+
+    // A trial goes by the server's own clocks, as they are when the change gets its turn.
+    claim before calls.run(_, _, _, _, clocks, _) {
+      last trial.read_clocks returned reading and reading == clocks
     }
 
     name = pass.verify(state)
     if call is :report(:failed, _) or state.must_revert(state.kiosk(name)) { tx.allow_when_full() }
-    calls.run(edit state, name, call, tx.now, may_advance)
+    calls.run(edit state, name, call, tx.now, trial.read_clocks(), may_advance)
   })
 }
 

@@ -2,79 +2,122 @@
 // for nothing.
 import ./names { WaitSeconds }
 
-// A run of healthy reports with no long silence in it.
+// What the server's two clocks say. Nobody can set the steady one, but its readings can't be
+// compared across a restart.
+pub data Reading { wall: Moment, steady: MonotonicTime }
+
+// A change's `tx.now` wouldn't do here, since it stands still for a while if the clock is set back.
+pub fn read_clocks() -> Reading { Reading { wall: Clock.now(), steady: Clock.monotonic() } }
+
+// A run of healthy reports with no long silence in it, by the wall clock. If that's set, `began`
+// moves with it, so the streak's length is always the time that went by.
 pub data Streak { began: Moment, latest: Moment }
 
-// A quarter of the waiting period.
-fn max_silence(wait: WaitSeconds) -> Duration { Duration.from_ms(250 * wait) }
+// A silence may last for a quarter of the waiting period.
+fn is_short(gap: Duration, wait: WaitSeconds) -> Bool {
+  claim result == (0 <= 4 * gap.micros() <= 1_000_000 * wait)
 
-// Counts a healthy report. The streak starts again after a silence, or if the clock has gone back.
-pub fn extend(streak: Streak?, now: Moment, wait: WaitSeconds) -> Streak {
-  claim result.latest == now
+  0s <= gap <= Duration.from_ms(250 * wait)
+}
+
+// Counts a healthy report. `previous` is when the last one came, unless the server has restarted
+// since. The streak starts again if either clock shows a silence, as the steady one may stop while
+// the machine sleeps.
+pub fn extend(streak: Streak?, previous: Reading?, now: Reading, wait: WaitSeconds) -> Streak {
+  claim result.latest == now.wall
   claim result.began
-    == if streak is some(earlier) and 0 <= 4 * (now - earlier.latest).micros() <= 1_000_000 * wait {
-      earlier.began
-    } else {
-      now
-    }
+    == if streak is some(earlier)
+        and is_short(now.wall - earlier.latest, wait)
+        and is_short(time_since(earlier, previous, now), wait) {
+          earlier.began + (now.wall - earlier.latest - time_since(earlier, previous, now))
+        } else {
+          now.wall
+        }
 
-  if streak is some(earlier) and 0s <= now - earlier.latest <= max_silence(wait) {
-    Streak { ..earlier, latest: now }
-  } else {
-    Streak { began: now, latest: now }
-  }
+  fresh = Streak { began: now.wall, latest: now.wall }
+  earlier = streak else return fresh
+  (shown, elapsed) = (now.wall - earlier.latest, time_since(earlier, previous, now))
+  if not is_short(shown, wait) or not is_short(elapsed, wait) { return fresh }
+  Streak { began: earlier.began + (shown - elapsed), latest: now.wall }
+}
+
+fn time_since(streak: Streak, previous: Reading?, now: Reading) -> Duration {
+  if previous is some(then) { now.steady - then.steady } else { now.wall - streak.latest }
 }
 
 pub fn Streak.has_passed(self, wait: WaitSeconds) -> Bool {
   @latest - @began >= Duration.from_seconds(wait)
 }
 
-// Whenever the reports came, and in whatever order: if they pass a trial, then at every moment of
-// the waiting period, one of them was no more than a quarter of that period away.
-pub proof fn silence_never_passes(reports: [Moment], wait: WaitSeconds, moment: Moment) {
+// A healthy report, for proofs. `follows_restart` says that the one before was in an earlier run.
+pub data Report { at: Reading, follows_restart: Bool }
+
+// Whenever the reports came, and whatever the wall clock said: if they pass a trial, then at every
+// moment of the waiting period, one of them was no more than a quarter of that period away.
+pub proof fn silence_never_passes(reports: [Report], wait: WaitSeconds, moment: Int) {
   claim if streak_after(reports, wait) is some(streak)
       and streak.has_passed(wait)
-      and 0 <= (streak.latest - moment).micros() <= 1_000_000 * wait {
+      and 0 <= time_of_last(reports) - moment <= 1_000_000 * wait {
     is_heard_soon_after(reports, wait, moment)
   }
 
   streak_has_no_silence(reports, wait, moment)
 }
 
-// If reports pass a trial, one of them came a whole waiting period before the last.
-pub proof fn no_early_pass(reports: [Moment], wait: WaitSeconds) {
+// If reports pass a trial, the first came a whole waiting period before the last.
+pub proof fn no_early_pass(reports: [Report], wait: WaitSeconds) {
   claim if streak_after(reports, wait) is some(streak) and streak.has_passed(wait) {
-    is_heard_a_period_before(reports, wait, streak.latest)
+    time_of_last(reports) >= 1_000_000 * wait
   }
 
-  streak_begins_with_report(reports, wait)
+  streak_is_within_reports(reports, wait)
 }
 
-pub spec fn streak_after(reports: [Moment], wait: WaitSeconds) -> Streak? {
+// How many microseconds after the first report the last one came. That's time that really went by,
+// except across a restart, where only the wall clock can say.
+pub spec fn time_of_last(reports: [Report]) -> Int {
+  if reports.size < 2 { return 0 }
+  (before, last) = (reports[reports.size - 2].at, reports[reports.size - 1])
+  gap = if last.follows_restart {
+    last.at.wall - before.wall
+  } else {
+    last.at.steady - before.steady
+  }
+
+  time_of_last(reports[..reports.size - 1]) + max(gap.micros(), 0)
+}
+
+pub spec fn streak_after(reports: [Report], wait: WaitSeconds) -> Streak? {
   last = reports.last() else return none
-  extend(streak_after(reports[..reports.size - 1], wait), last, wait)
+  earlier = reports[..reports.size - 1]
+  previous = if last.follows_restart { none } else { earlier.last()?.at }
+  extend(streak_after(earlier, wait), previous, last.at, wait)
 }
 
-pub spec fn is_heard_soon_after(reports: [Moment], wait: WaitSeconds, moment: Moment) -> Bool {
-  any report in reports { 0 <= 4 * (report - moment).micros() <= 1_000_000 * wait }
+// One of the reports came at `moment`, or within a quarter of the waiting period after it.
+pub spec fn is_heard_soon_after(reports: [Report], wait: WaitSeconds, moment: Int) -> Bool {
+  reports.size > 0
+    and (0 <= 4 * (time_of_last(reports) - moment) <= 1_000_000 * wait
+      or is_heard_soon_after(reports[..reports.size - 1], wait, moment))
 }
 
-pub spec fn is_heard_a_period_before(reports: [Moment], wait: WaitSeconds, end: Moment) -> Bool {
-  any report in reports { (end - report).micros() >= 1_000_000 * wait }
+proof fn streak_is_within_reports(reports: [Report], wait: WaitSeconds) {
+  claim if streak_after(reports, wait) is some(streak) {
+    0 <= (streak.latest - streak.began).micros() <= time_of_last(reports)
+      and streak.latest == reports.last()?.at.wall
+  }
+
+  if reports.size > 0 { streak_is_within_reports(reports[..reports.size - 1], wait) }
 }
 
-proof fn streak_begins_with_report(reports: [Moment], wait: WaitSeconds) {
-  claim if streak_after(reports, wait) is some(streak) { reports.has(streak.began) }
-
-  if reports.size > 0 { streak_begins_with_report(reports[..reports.size - 1], wait) }
-}
-
-proof fn streak_has_no_silence(reports: [Moment], wait: WaitSeconds, moment: Moment) {
-  claim if streak_after(reports, wait) is some(streak) and streak.began <= moment <= streak.latest {
+proof fn streak_has_no_silence(reports: [Report], wait: WaitSeconds, moment: Int) {
+  claim if streak_after(reports, wait) is some(streak)
+      and 0 <= time_of_last(reports) - moment <= (streak.latest - streak.began).micros() {
     is_heard_soon_after(reports, wait, moment)
   }
 
   if reports.size > 0 {
+    streak_is_within_reports(reports[..reports.size - 1], wait)
     streak_has_no_silence(reports[..reports.size - 1], wait, moment)
   }
 }

@@ -1,7 +1,15 @@
-// Whether reports at these seconds pass a trial of one minute.
+import ./museum { reading_at }
+
+// Whether reports at these seconds pass a trial of one minute, with or without restarts between.
 fn passes(seconds: [Int]) -> Bool {
-  var streak: Streak? = none
-  for second in seconds { streak = extend(streak, Moment.from_seconds(second), 60) }
+  has_restarts = each(false, true)
+  var streak: Streak? = none, previous: Reading? = none
+  for second in seconds {
+    now = reading_at(Moment.from_seconds(second))
+    streak = extend(streak, previous, now, 60)
+    if not has_restarts { previous = now }
+  }
+
   streak is some(last) and last.has_passed(60)
 }
 
