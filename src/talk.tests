@@ -8,6 +8,7 @@ with Fs, Disk, FileInfo, FileControl = FakeDisk.new()
 
 fn send(pass: KioskPass?, line: Str) -> Text {
   match (pass, protocol.parse(line)) {
+    (none, :query(query)) => queries.run(database.state(), query, Clock.now())
     (none, :command(command)) => run_command(command)
     (some(kiosk), :call(call)) => run_call(kiosk, call)
     else => panic("{line} isn't for this caller")
@@ -16,8 +17,8 @@ fn send(pass: KioskPass?, line: Str) -> Text {
   }
 }
 
-fn add_kiosk(name: Str) -> KioskPass {
-  KioskPass(name, send(none, "ADD {name} touch en hall").trim_prefix("OK "))
+fn add_kiosk(name: Str, profile: Str = "touch en hall") -> KioskPass {
+  KioskPass(name, send(none, "ADD {name} {profile}").trim_prefix("OK "))
 }
 
 test "a failure, a withdrawal and a revert are saved when the disk is full" {
@@ -54,4 +55,71 @@ test "a pause is saved when the disk is full" {
 
   Disk.restart(0)
   with saved_state.Store = database.open_in("data") { expect database.state().is_paused }
+}
+
+// The kiosks collect a release whose waiting period is ten minutes, and pass it.
+fn pass_trial(kiosks: [KioskPass], id: Int) {
+  for line in ["POLL", "APPLIED {id}"] + List.filled(6, "HEALTHY {id}") {
+    for kiosk in kiosks { expect send(kiosk, line).starts_with("OK") }
+    _ = tasks.sleep(130s)
+  }
+}
+
+test "every kiosk of the largest fleet is told to revert when the disk is full" {
+  set_time_limit(300s)
+  revert = "OK revert 1 /spring {digest} 600"
+  var fleet = List<KioskPass>(), replies = List<Text>()
+  with saved_state.Store = database.open_in("data") {
+    for i in 0..5_000 {
+      fleet.push(add_kiosk("kiosk-{i}", "touch-{i % 5} l{i % 7} gallery-{i / 8}"))
+    }
+
+    // To save time, only the first gallery is in any wave.
+    first = List.filled_by(7, i => "kiosk-{i}").join(",")
+    for i in 8..5_000 { expect send(none, "AWAY kiosk-{i}") == "OK" }
+    for (id, name) in [(1, "spring"), (2, "summer")] {
+      expect send(none, "RELEASE {name} /{name} {digest} 600 first={first}") == "OK {id}"
+      pass_trial(fleet[..7], id)
+      pass_trial(fleet[7..8], id)
+      pass_trial(fleet[8..], id)
+    }
+
+    for i in 8..5_000 { expect send(none, "BACK kiosk-{i}") == "OK" }
+    Disk.free_bytes = 0
+    for line in ["PAUSE", "WITHDRAW 2"] { expect send(none, line) == "OK" }
+    for kiosk in fleet {
+      expect send(kiosk, "POLL") == revert
+      replies.push(send(kiosk, "APPLIED 1"))
+    }
+
+    expect Set.of(replies) == Set.of<Text>(["OK", "full"])
+  }
+
+  Disk.free_bytes = 1_000_000_000
+  Disk.restart(0)
+  with saved_state.Store = database.open_in("data") {
+    for i, kiosk in fleet {
+      if replies[i] != "OK" {
+        expect send(kiosk, "POLL") == revert
+        expect send(kiosk, "APPLIED 1") == "OK"
+      }
+
+      expect send(kiosk, "POLL") == "OK keep 1 /spring {digest} 600"
+    }
+
+    expect send(none, "STATUS") == "OK idle paused"
+  }
+}
+
+test "a kiosk is told to revert however often it polls when the disk is full" {
+  set_time_limit(120s)
+  with saved_state.Store = database.open_in("data") {
+    _ = (add_kiosk("door", "touch en lobby"), add_kiosk("east", "touch en atrium"))
+    west = add_kiosk("west", "touch en atrium")
+    expect send(none, "RELEASE spring /spring {digest} 40 first=west") == "OK 1"
+    expect send(west, "POLL") == "OK install 1 /spring {digest} 40"
+    Disk.free_bytes = 0
+    expect send(none, "WITHDRAW 1") == "OK"
+    for _ in 0..12_000 { expect send(west, "POLL") == "OK revert factory" }
+  }
 }
