@@ -123,3 +123,69 @@ test "a kiosk is told to revert however often it polls when the disk is full" {
     for _ in 0..12_000 { expect send(west, "POLL") == "OK revert factory" }
   }
 }
+
+type Recall =
+  | withdrawn_rolling
+  | withdrawn_live
+  | failed_rolling
+  | failed_elsewhere
+  | failed_live
+  | failed_factory
+
+// Makes a kiosk due a revert, on a disk that has room. Returns it, and what it has to go back to.
+fn recalled_kiosk(recall: Recall) -> (KioskPass, Text) {
+  fleet = [add_kiosk("a"), add_kiosk("b", "wall en loft")]
+  if recall is :failed_factory {
+    expect send(fleet[0], "FAILED factory") == "OK"
+    return (fleet[0], "factory")
+  }
+
+  for name in ["spring", "summer"] { _ = send(none, "RELEASE {name} /{name} {digest} 600") }
+  pass_trial(fleet, 1)
+  for kiosk in fleet { expect send(kiosk, "POLL").starts_with("OK install 2") }
+  if recall is :withdrawn_live | :failed_live { pass_trial(fleet, 2) }
+  reply = match recall {
+    :withdrawn_rolling | :withdrawn_live => send(none, "WITHDRAW 2")
+    :failed_elsewhere => send(fleet[1], "FAILED 2")
+    else => send(fleet[0], "FAILED 2")
+  }
+
+  expect reply == "OK"
+  (fleet[0], "1 /spring {digest} 600")
+}
+
+// The kiosk is told to revert, and can't confirm it. Neither call changes anything.
+fn expect_unsaved_revert(kiosk: KioskPass, content: Str) {
+  before = send(none, "KIOSKS")
+  for _ in 0..2 {
+    expect send(kiosk, "POLL") == "OK revert {content}"
+    expect send(kiosk, "APPLIED {content.cut(' ').0}") == "full"
+  }
+
+  expect send(none, "KIOSKS") == before
+}
+
+test "every kind of recall reaches its kiosk when nothing more can be saved" {
+  set_time_limit(120s)
+  (recall, is_collected) = (each(Recall.all), each(false, true))
+  (kiosk, content) = with saved_state.Store = database.open_in("data") {
+    recalled = recalled_kiosk(recall)
+    if is_collected { _ = send(recalled.0, "POLL") }
+    noisy = add_kiosk("noisy", "touch en shed")
+    Disk.free_bytes = 0
+    while send(noisy, "FAILED factory") == "OK" {}
+    expect_unsaved_revert(recalled.0, recalled.1)
+    recalled
+  }
+
+  Disk.restart(0)
+  Disk.free_bytes = 0
+  with saved_state.Store = database.open_in("data") { expect_unsaved_revert(kiosk, content) }
+
+  Disk.free_bytes = 1_000_000_000
+  with saved_state.Store = database.open_in("data") {
+    expect send(kiosk, "POLL") == "OK revert {content}"
+    expect send(kiosk, "APPLIED {content.cut(' ').0}") == "OK"
+    expect send(kiosk, "POLL") == "OK keep {content}"
+  }
+}
