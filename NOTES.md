@@ -10,7 +10,7 @@
 4. The first wave covers every affected model and language.
 5. A failure stops the rollout, and every kiosk that took the release is sent back to its own last good one.
 6. Only staff can change the fleet or the queue, and a kiosk can only speak for itself.
-7. Whatever the server has answered with OK survives a crash.
+7. Whatever the server has answered with OK survives a crash. A POLL that's told to revert may go unsaved if the disk has no room, but the revert stays due.
 8. No kiosk is given a release that isn't for its model, language and room.
 9. No wave opens with every kiosk in service of a room that has several in service.
 10. No kiosk is first sent a release that's rolling out while it has neighbors in service and none of them is steady.
@@ -19,6 +19,7 @@
 13. A hold never delays a failure, a withdrawal or a revert.
 14. When a release starts, each kiosk named in its `first=` that's in service, and that the release is for, is in its first wave.
 15. Setting the clock while the server runs never helps a kiosk pass a trial.
+16. Once a withdrawal or a failure is saved, a full disk never keeps a kiosk from being told to revert.
 
 A kiosk's *neighbors* are the others in its room. It's *steady* unless its stage is `failed`, `recalled` or `reverting`, or it has been sent the release that's rolling out and hasn't passed it.
 
@@ -46,8 +47,9 @@ While a release with `watch=` is rolling out, a kiosk is *dark* if it's in servi
 - When a live release fails on a kiosk, only that kiosk goes back, and it isn't offered that one or an older one as an update until staff send BACK.
 - A withdrawal doesn't cover another release with the same digest. If one part of a split release fails, staff have to withdraw the others.
 - A trial also starts again if the clock shows an earlier time than at the last healthy report, or one more than a quarter of the waiting period later, however little time seems to have gone by. The machine may have been asleep.
-- A kiosk is only heard from by a call that gets OK, and not by signing in. Time while the server is down counts as silence. Darkness goes by the server's clock, so setting that back shortens a silence.
+- A kiosk is only heard from by a call that gets OK and is saved, and not by signing in. Time while the server is down counts as silence. Darkness goes by the server's clock, so setting that back shortens a silence.
 - BACK doesn't count as hearing from a kiosk, so one that's still silent is dark again at once.
 - The request that ends a hold also moves the queue on. If that's a POLL, it's answered first, so a kiosk that it puts in the next release's first wave is told at its next POLL.
 - WITHDRAW, PAUSE, FAILED and reverts are saved even when memory is short, or from a small reserve when the disk is full. If there isn't then the memory to plan the next release's first wave, that release is `blocked` until the server restarts, or staff next write something, with memory to spare. RESUME gets no such help, and the pause stands if it's refused.
+- A revert from content that has only stopped suiting the kiosk isn't given until that POLL is saved, since another DESCRIBE could call it off.
 - Kiosks have no quota, since one could turn away a real FAILED. README.md gives the limit that comes with that.

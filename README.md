@@ -83,6 +83,13 @@ Darkness takes `watch` seconds to show, so the next wave may have been sent the 
 
 RESUME doesn't clear darkness, and a kiosk that's still silent is dark again after BACK. While a first wave is open, AWAY brings in a stand-in, and is refused if there's no safe one.
 
+### When the disk is full
+Most writes get `ERR down`, including HEALTHY and an ordinary POLL. WITHDRAW, PAUSE, FAILED and a revert's POLL and APPLIED are saved from a small reserve. In a recall of 5,000 kiosks, that was measured to hold **about 4,400 calls** with names like `kiosk-123` and `gallery-45`, and about 1,700 if every name has 64 characters. It holds fewer once kiosks have passed many releases.
+
+**After that, WITHDRAW, PAUSE and FAILED may be refused too,** so send the first two early. A kiosk whose content is on record as withdrawn or failed is still told to revert at every POLL. That POLL isn't saved, so its stage and `seen` don't change, and its APPLIED gets `ERR down`. Once there's room, that APPLIED gets `ERR stale` until it has polled again.
+
+Free some space before you restart the server. If it starts on a full disk it still gives reverts, but may save nothing, since it needs room for a copy of its data.
+
 ### Kiosks
 `content` is a release's id, or `factory` for what the kiosk came with.
 
@@ -111,6 +118,7 @@ Proved:
 - WITHDRAW withdraws any release, and a kiosk's FAILED withdraws the one it was given if that's rolling out. A hold stops neither of them, nor a revert. That a kiosk's other valid reports are accepted, including FAILED for a live release, is only tested.
 - A kiosk's order is a revert just when its content has failed, been withdrawn or stopped suiting it, or it hasn't confirmed its last revert. Only its own APPLIED confirms one.
 - A revert is to the last release on the kiosk's record of passes that it may still run. Until that record holds 64, a release only leaves it by being withdrawn or failing on that kiosk. That the record is in order, and drops its oldest when it's full, is only tested.
+- The revert that's given without being saved is to that same release. There's one just when the kiosk's content is on record as withdrawn or failed, or it has a revert to confirm.
 - A kiosk only passes a release by its own HEALTHY reports for that release. The ones accepted since its last APPLIED must span the whole waiting period, with no gap of more than a quarter of it. That's by the machine's steady clock, which can't be set, except that a gap with a restart in it goes by the ordinary one. No other request, from anyone, counts toward a pass.
 - When a release starts, each kiosk on its `first=` list that's in service, and that the release is for, is in its first wave. That a name gives no place later is only tested.
 - The plan for a later wave has at most twice as many kiosks as have passed. Counting the passes, and that no other kiosk joins the wave, are only tested.
@@ -128,7 +136,8 @@ The rest is only tested:
 - Parsing and the wording of replies, and that no reply to a caller who has signed in depends on another's token.
 - That a safe first wave is found when there is one, that it only adds to the named kiosks for what they leave untried, that a later wave is as large as it may be, who WAITING lists and STATUS counts, and that the queue keeps moving: the request that ends a hold moves it on, and a release that has started becomes live if there's no pause and every kiosk in service behaves and isn't dark. Random histories are compared with a separate record of the rules, and test/largest_fleet.py takes 5,000 kiosks through a rollout on the built server. slow/dark_fleet.py, which is run by hand, has them all go dark.
 - That confirmed writes survive crashes and power failures.
-- That WITHDRAW, PAUSE, FAILED and reverts get through when room is short. src/talk.tests fills a fake disk, test/short_of_room.py fills the built server's memory, and test/many_connections.py takes all of its connections and leaves them idle. They can't if the disk refuses every write, if its reserve is used up, or if every connection is busy. Kiosks have no quota, so one faulty kiosk can cause either of the last two. The reserve is about 1.3 MB, or some 10,000 calls.
+- That WITHDRAW, PAUSE, FAILED and reverts get through when room is short. src/talk.tests fills a fake disk, test/short_of_room.py fills the built server's memory, and test/many_connections.py takes all of its connections and leaves them idle. They can't if the disk refuses every write, if its reserve is used up, or if every connection is busy. Kiosks have no quota, so one faulty kiosk can cause either of the last two.
+- That POLL falls back on an unsaved revert when the disk can take nothing more.
 
 ## The code, in src/
 - **main**, **talk**, **sessions**, **tokens** and **protocol** take connections, sign callers in and parse their lines.

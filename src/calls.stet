@@ -1,7 +1,7 @@
 // What kiosks send. Like a staff command, each call edits a draft of the State.
 import ./effects
 import ./holds
-import ./kiosks { Stage }
+import ./kiosks { Kiosk, Stage }
 import ./names { content_name, Name, ReleaseId }
 import ./orders { Order }
 import ./protocol { Call }
@@ -112,7 +112,7 @@ fn record(edit state: State, name: Name, call: Call, now: Moment, clocks: Readin
   match call {
     :poll => {
       order = collect(edit state, name, now)
-      Outcome { reply: "OK {order.action.name} {describe(state, order.content)}" }
+      Outcome { reply: reply_to_poll(state, order) }
     }
     :report(report, content) => {
       // A late report about earlier content mustn't be taken for news of the current one.
@@ -158,6 +158,18 @@ fn collect(edit state: State, name: Name, now: Moment) -> Order {
   })
 
   order
+}
+
+pub fn reply_to_poll(state: State, order: Order) -> Text {
+  "OK {order.action.name} {describe(state, order.content)}"
+}
+
+// Whether the call confirms a revert that the kiosk isn't on record as having collected.
+pub fn confirms_uncollected_revert(state: State, kiosk: Kiosk, call: Call) -> Bool {
+  call is :report(:applied, content)
+    and not (kiosk.stage is :reverting and kiosk.content == content)
+    and orders.standing_revert(state, kiosk) is some(order)
+    and order.content == content
 }
 
 fn describe(state: State, content: ReleaseId?) -> Text {

@@ -456,6 +456,19 @@ test "an order that can't be saved isn't given" {
   })
 }
 
+test "kiosks that poll at once are told to revert by a disk that refuses every write" {
+  with_server(() => {
+    _ = start_rollout(["a", "b", "c", "d"], "first=a,b,c")
+    for kiosk in ["a", "b", "c"] { apply(kiosk) }
+    expect send("staff", "WITHDRAW 1") == "OK"
+    _ = token_from("TOKEN c")
+    set_disk_fault(:full)
+    orders = simulate(only: [], () => tasks.map(["a", "b", "c", "d"], kiosk => send(kiosk, "POLL")))
+    expect orders == ["OK revert factory", "OK revert factory", "ERR denied", "ERR down"]
+    expect send("a", "APPLIED factory") == "ERR down"
+  })
+}
+
 test "a retired kiosk's connection stops working, even if its name is used again" {
   with_server(() => {
     expect send("a", "KIOSK a {token_from("ADD a touch en hall")}") == "OK"

@@ -45,10 +45,7 @@ pub fn next_order(state: State, name: Name, kiosk: Kiosk, now: Moment) -> Order 
     result.content is some(given) and given >= id
   }
 
-  if state.must_revert(kiosk) {
-    return Order { action: :revert, content: state.good_releases(kiosk).last() }
-  }
-
+  if state.must_revert(kiosk) { return revert(state, kiosk) }
   if newer_release(state, name, kiosk, now) is some(id) {
     return Order { action: :install, content: id }
   }
@@ -57,6 +54,25 @@ pub fn next_order(state: State, name: Name, kiosk: Kiosk, now: Moment) -> Order 
     action: if kiosk.stage is :installing { :install } else { :keep },
     content: kiosk.content,
   }
+}
+
+// The kiosk's revert, if it stays due until the kiosk confirms it. One for content that has only
+// stopped suiting the kiosk doesn't, until it's collected, since DESCRIBE can call it off.
+pub fn standing_revert(state: State, kiosk: Kiosk) -> Order? {
+  claim (result is not none)
+    == (kiosk.stage is :failed | :reverting or is_withdrawn(state, kiosk.content))
+  claim if result is some(order) {
+    order.action is :revert
+      and order.content == kiosk.good.last_where(id => is_usable(state, kiosk, id))
+      and not is_withdrawn(state, order.content)
+  }
+
+  is_recalled = kiosk.content is some(id) and state.release(id).status is :withdrawn(_)
+  if is_recalled or kiosk.stage is :failed | :reverting { revert(state, kiosk) } else { none }
+}
+
+fn revert(state: State, kiosk: Kiosk) -> Order {
+  Order { action: :revert, content: state.good_releases(kiosk).last() }
 }
 
 // Each release replaces all of a kiosk's content, so it goes straight to the newest that it may

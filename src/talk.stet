@@ -1,5 +1,5 @@
 // Handles one connection, and makes every write. A write gets its reply only once it's safely on
-// disk, and a read sees only what's on disk.
+// disk, apart from a revert that there's no room for, and a read sees only what's on disk.
 import error
 import net
 import tasks
@@ -9,12 +9,13 @@ import server/listener
 import server/rules
 import ./calls
 import ./commands
+import ./orders
 import ./protocol { Call, Command }
 import ./queries
 import ./rejection { Rejection }
 import ./rollout
 import ./sessions { KioskPass, Session }
-import ./state { database }
+import ./state { database, State }
 import ./trial
 
 const max_line_size = 4_096
@@ -81,8 +82,26 @@ fn run_command(command: Command) -> Text {
 }
 
 fn run_call(pass: KioskPass, call: Call) -> Text {
-  if call is not :report(:failed | :applied, _) { return save_call(pass, call, true) }
-  save_recall(may_advance => save_call(pass, call, may_advance))
+  match call {
+    :poll => run_poll(pass)
+    :report(:healthy, _) => save_call(pass, call, true)
+    :report(:failed | :applied, _) => save_recall(may_advance => save_call(pass, call, may_advance))
+  }
+}
+
+fn run_poll(pass: KioskPass) -> Text {
+  save_call(pass, :poll, true) catch error.Error(failure) {
+    if failure.cause is not :full { fail failure }
+    read_revert(database.state(), pass) else fail failure
+  }
+}
+
+// A standing revert can be given without being saved, since the kiosk will be told it again.
+fn read_revert(state: State, pass: KioskPass) -> Text? {
+  claim if succeeds { KioskPass.verify returned _ }
+
+  order = try orders.standing_revert(state, state.kiosk(pass.verify(state)))
+  calls.reply_to_poll(state, order)
 }
 
 // A recall may let the next release start, and planning its wave takes memory for the whole fleet.
@@ -115,9 +134,18 @@ fn save_call(pass: KioskPass, call: Call, may_advance: Bool) -> Text {
     }
 
     name = pass.verify(state)
-    if call is :report(:failed, _) or state.must_revert(state.kiosk(name)) { tx.allow_when_full() }
-    calls.run(edit state, name, call, tx.now, trial.read_clocks(), may_advance)
-  })
+    kiosk = state.kiosk(name)
+
+    // Such a report is stale, but the kiosk isn't to blame if its POLL went unsaved. Saving its row
+    // as it is gets it `ERR down` instead, for as long as the disk is full.
+    if calls.confirms_uncollected_revert(state, kiosk, call) {
+      state.kiosks.put(name, kiosk)
+      return none
+    }
+
+    if call is :report(:failed, _) or state.must_revert(kiosk) { tx.allow_when_full() }
+    some(calls.run(edit state, name, call, tx.now, trial.read_clocks(), may_advance))
+  }) else fail Rejection.stale
 }
 
 // Starts a release that save_recall had to leave waiting. The server has to start even if this

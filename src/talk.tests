@@ -189,3 +189,12 @@ test "every kind of recall reaches its kiosk when nothing more can be saved" {
     expect send(kiosk, "POLL") == "OK keep {content}"
   }
 }
+
+test "with room on the disk, a revert can't be confirmed before it's collected" {
+  with saved_state.Store = database.open_in("data") {
+    (kiosk, content) = recalled_kiosk(each(Recall.all))
+    before = send(none, "KIOSKS")
+    expect send(kiosk, "APPLIED {content.cut(' ').0}") fails Rejection.stale
+    expect send(none, "KIOSKS") == before
+  }
+}
