@@ -198,3 +198,44 @@ test "with room on the disk, a revert can't be confirmed before it's collected" 
     expect send(none, "KIOSKS") == before
   }
 }
+
+// Each kiosk is its own model, so all of them are in release 2's first wave. Release 1 is only for
+// k0, which is returned.
+fn queue_wave_of(size: Int) -> KioskPass {
+  fleet = List.filled_by(size, i => add_kiosk("k{i}", "m{i} en r{i}"))
+  expect send(none, "RELEASE spring /spring {digest} 60 rooms=r0") == "OK 1"
+  expect send(none, "RELEASE summer /summer {digest} 60") == "OK 2"
+  fleet[0]
+}
+
+test "a withdrawal is saved when there's no room to start the next release" {
+  set_time_limit(120s)
+  is_restarted = each(true, false)
+  with saved_state.Store = database.open_in("data") {
+    _ = queue_wave_of(5_000)
+    Disk.free_bytes = 0
+    expect send(none, "WITHDRAW 1") == "OK"
+    expect send(none, "RELEASES").contains("\n1 spring /spring {digest} 60 withdrawn")
+    expect send(none, "STATUS") == "OK blocked release=2"
+    Disk.free_bytes = 1_000_000_000
+    if not is_restarted { expect send(none, "RESUME") == "OK" }
+  }
+
+  with saved_state.Store = database.open_in("data") {
+    if is_restarted { resume_queue() }
+    expect send(none, "STATUS") == "OK rolling wave=1 release=2 passed=0 waiting=5000"
+  }
+}
+
+test "a failure and its revert are saved when there's no room to start the next release" {
+  set_time_limit(120s)
+  with saved_state.Store = database.open_in("data") {
+    kiosk = queue_wave_of(5_000)
+    expect send(kiosk, "POLL") == "OK install 1 /spring {digest} 60"
+    Disk.free_bytes = 0
+    expect send(kiosk, "FAILED 1") == "OK"
+    expect send(kiosk, "POLL") == "OK revert factory"
+    expect send(kiosk, "APPLIED factory") == "OK"
+    expect send(none, "KIOSKS").contains("\nk0 m0 en r0 factory running")
+  }
+}
