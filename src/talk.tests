@@ -239,3 +239,55 @@ test "a failure and its revert are saved when there's no room to start the next 
     expect send(none, "KIOSKS").contains("\nk0 m0 en r0 factory running")
   }
 }
+
+// Ends release 1 on a full disk in one of the ways that free the queue. Returns how many more
+// failures can then be saved.
+fn room_after_recall(size: Int, way: Str, has_next: Bool) -> Int {
+  Disk.free_bytes = 1_000_000_000
+  with saved_state.Store = database.open_in(if has_next { "with" } else { "without" }) {
+    kiosk = queue_wave_of(size)
+    noisy = add_kiosk("noisy", "m0 en r0")
+    _ = add_kiosk("spare", "m0 en r0")
+    if not has_next { expect send(none, "WITHDRAW 2") == "OK" }
+    if way != "withdrawal" { expect send(kiosk, "POLL").starts_with("OK install 1") }
+    if way == "failure" { expect send(none, "AWAY k0") == "OK" }
+    if way == "revert" { _ = (send(kiosk, "FAILED 1"), send(kiosk, "POLL")) }
+
+    Disk.free_bytes = 0
+    reply = match way {
+      "withdrawal" => send(none, "WITHDRAW 1")
+      "failure" => send(kiosk, "FAILED 1")
+      else => send(kiosk, "APPLIED factory")
+    }
+
+    expect reply == "OK"
+    var saved = 0
+    while send(noisy, "FAILED factory") == "OK" { saved += 1 }
+    saved
+  }
+}
+
+test "a full disk saves as many recalls whatever is queued next" {
+  set_time_limit(120s)
+  (size, way) = (each(2_000, 2), each("withdrawal", "failure", "revert"))
+  expect room_after_recall(size, way, has_next: true)
+    >= room_after_recall(size, way, has_next: false)
+}
+
+test "recalls that come at once are all saved, though a large release doesn't fit beside them" {
+  set_time_limit(120s)
+  with saved_state.Store = database.open_in("data") {
+    kiosk = queue_wave_of(100)
+    Disk.free_bytes = each(0, 4_096)
+    replies = simulate(
+      only: [],
+      () => tasks.all(
+        () => send(none, "WITHDRAW 1"),
+        () => send(none, "WITHDRAW 1"),
+        () => send(kiosk, "FAILED factory"),
+        () => send(none, "PAUSE"),
+      ),
+    )
+    expect replies == ("OK", "OK", "OK", "OK")
+  }
+}
