@@ -20,6 +20,7 @@
 14. When a release starts, each kiosk named in its `first=` that's in service, and that the release is for, is in its first wave.
 15. Setting the clock while the server runs never helps a kiosk pass a trial.
 16. Once a withdrawal or a failure is saved, a full disk never keeps a kiosk from being told to revert.
+17. No WITHDRAW, FAILED or revert is refused because of the release that's queued next.
 
 A kiosk's *neighbors* are the others in its room. It's *steady* unless its stage is `failed`, `recalled` or `reverting`, or it has been sent the release that's rolling out and hasn't passed it.
 
@@ -50,6 +51,6 @@ While a release with `watch=` is rolling out, a kiosk is *dark* if it's in servi
 - A kiosk is only heard from by a call that gets OK and is saved, and not by signing in. Time while the server is down counts as silence. Darkness goes by the server's clock, so setting that back shortens a silence.
 - BACK doesn't count as hearing from a kiosk, so one that's still silent is dark again at once.
 - The request that ends a hold also moves the queue on. If that's a POLL, it's answered first, so a kiosk that it puts in the next release's first wave is told at its next POLL.
-- WITHDRAW, PAUSE, FAILED and reverts are saved even when memory is short, or from a small reserve when the disk is full. If there isn't then the memory to plan the next release's first wave, that release is `blocked` until the server restarts, or staff next write something, with memory to spare. RESUME gets no such help, and the pause stands if it's refused.
+- WITHDRAW, PAUSE, FAILED and reverts are saved even when memory is short, or from a small reserve when the disk is full. No wave draws on that reserve, however small. If there isn't the memory or the disk space to start the next release, it's `blocked` until the server restarts, or staff next write something, with room to spare. RESUME gets no such help, and the pause stands if it's refused.
 - A revert from content that has only stopped suiting the kiosk isn't given until that POLL is saved, since another DESCRIBE could call it off.
 - Kiosks have no quota, since one could turn away a real FAILED. README.md gives the limit that comes with that.

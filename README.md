@@ -48,7 +48,7 @@ Names have 1 to 64 of `a-z 0-9 - _ .`. There's room for 5,000 kiosks and 100,000
 | `RELEASE name location sha256 wait` | Queues a release, and replies with its id. `wait` is the waiting period in seconds, up to 30 days. To narrow who it affects, add any of `models=a,b`, `languages=…` and `rooms=…`. To say which kiosks get it first, add `first=a,b`. To hold it when a kiosk goes dark, add `watch=seconds`, also up to 30 days. |
 | `WITHDRAW id` | Withdraws a release for good, whether it's queued, rolling out or live. |
 | `PAUSE`, `RESUME` | Puts the whole queue on hold, or ends that. A pause lasts through restarts and withdrawals. |
-| `STATUS` | Replies `idle`, `rolling wave=… release=… passed=… waiting=…`, `reverting waiting=…`, or `blocked release=…` if no safe first wave could be planned for the next release. If any kiosks are dark, `dark=…` follows `waiting=…`. During a pause every reply ends with `paused`, and the next release is `queued release=…` and never `blocked`. |
+| `STATUS` | Replies `idle`, `rolling wave=… release=… passed=… waiting=…`, `reverting waiting=…`, or `blocked release=…` if no safe first wave could be planned for the next release, or there was no room to start it. If any kiosks are dark, `dark=…` follows `waiting=…`. During a pause every reply ends with `paused`, and the next release is `queued release=…` and never `blocked`. |
 | `KIOSKS [after]`, `WAITING [after]` | Lists all the kiosks, or those that the queue is waiting for, including the dark ones, as `kiosk model language room content stage good=… seen=… [away]`. |
 | `RELEASES [after]` | Lists the releases, as `id name location sha256 wait status`, who each is for, and any `first=…` and `watch=…`. |
 
@@ -88,6 +88,8 @@ Most writes get `ERR down`, including HEALTHY and an ordinary POLL. WITHDRAW, PA
 
 **After that, WITHDRAW, PAUSE and FAILED may be refused too,** so send the first two early. A kiosk whose content is on record as withdrawn or failed is still told to revert at every POLL. That POLL isn't saved, so its stage and `seen` don't change, and its APPLIED gets `ERR down`. Once there's room, that APPLIED gets `ERR stale` until it has polled again.
 
+The reserve is never spent on starting a release, so after a recall the next one is `blocked`. Once there's room, send RESUME or restart the server.
+
 Free some space before you restart the server. If it starts on a full disk it still gives reverts, but may save nothing, since it needs room for a copy of its data.
 
 ### Kiosks
@@ -122,6 +124,7 @@ Proved:
 - A kiosk only passes a release by its own HEALTHY reports for that release. The ones accepted since its last APPLIED must span the whole waiting period, with no gap of more than a quarter of it. That's by the machine's steady clock, which can't be set, except that a gap with a restart in it goes by the ordinary one. No other request, from anyone, counts toward a pass.
 - When a release starts, each kiosk on its `first=` list that's in service, and that the release is for, is in its first wave. That a name gives no place later is only tested.
 - The plan for a later wave has at most twice as many kiosks as have passed. Counting the passes, and that no other kiosk joins the wave, are only tested.
+- A change that may draw on the disk's reserve never moves the queue on.
 - No staff request runs until the server library has accepted a staff token on that connection. Each call of a kiosk's is checked against the saved hash of its token, and a refusal says only that they don't match, though how long it takes isn't covered. Hashing the tokens, and that TOKEN stops the old one from working, are only tested.
 - A kiosk's call can't add, remove, describe or report for any other kiosk, change its own description, or queue a release. It can only withdraw the release that it was given, by FAILED, and not once that's live.
 
@@ -136,7 +139,7 @@ The rest is only tested:
 - Parsing and the wording of replies, and that no reply to a caller who has signed in depends on another's token.
 - That a safe first wave is found when there is one, that it only adds to the named kiosks for what they leave untried, that a later wave is as large as it may be, who WAITING lists and STATUS counts, and that the queue keeps moving: the request that ends a hold moves it on, and a release that has started becomes live if there's no pause and every kiosk in service behaves and isn't dark. Random histories are compared with a separate record of the rules, and test/largest_fleet.py takes 5,000 kiosks through a rollout on the built server. slow/dark_fleet.py, which is run by hand, has them all go dark.
 - That confirmed writes survive crashes and power failures.
-- That WITHDRAW, PAUSE, FAILED and reverts get through when room is short. src/talk.tests fills a fake disk, test/short_of_room.py fills the built server's memory, and test/many_connections.py takes all of its connections and leaves them idle. They can't if the disk refuses every write, if its reserve is used up, or if every connection is busy. Kiosks have no quota, so one faulty kiosk can cause either of the last two.
+- That WITHDRAW, PAUSE, FAILED and reverts get through when room is short, whatever is queued next. src/talk.tests fills a fake disk, test/short_of_room.py fills the built server's memory, and test/many_connections.py takes all of its connections and leaves them idle. They can't if the disk refuses every write, if its reserve is used up, or if every connection is busy. Kiosks have no quota, so one faulty kiosk can cause either of the last two.
 - That POLL falls back on an unsaved revert when the disk can take nothing more.
 
 ## The code, in src/

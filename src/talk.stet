@@ -7,6 +7,7 @@ import server/auth_throttle
 import server/config
 import server/listener
 import server/rules
+import server/saved_state
 import ./calls
 import ./commands
 import ./orders
@@ -77,8 +78,11 @@ fn respond(
 }
 
 fn run_command(command: Command) -> Text {
-  if command is not :withdraw(_) { return save_command(command, true) }
-  save_recall(may_advance => save_command(command, may_advance))
+  match command {
+    :withdraw(_) => save_recall(may_advance => save_command(command, may_advance))
+    :pause => save_command(command, false)
+    else => save_command(command, true)
+  }
 }
 
 fn run_call(pass: KioskPass, call: Call) -> Text {
@@ -104,19 +108,29 @@ fn read_revert(state: State, pass: KioskPass) -> Text? {
   calls.reply_to_poll(state, order)
 }
 
-// A recall may let the next release start, and planning its wave takes memory for the whole fleet.
-// If there isn't enough, the recall is saved by itself. It does no harm if it's saved twice.
+// A recall may let the next release start, which can take memory and disk space for the whole
+// fleet. If there isn't enough, the recall is saved by itself. It does no harm if it's saved twice.
 fn save_recall(save: concurrent fn(Bool) -> Text fails Rejection | error.Error) -> Text {
-  tasks.isolated(() => save(true)) catch tasks.StopReport(stop) {
-    Log.line("can't start the next release: {stop}")
+  tasks.isolated(() => save(true)) catch e {
+    match e {
+      Rejection(reason) => fail reason
+      error.Error(failure) => if failure.cause is not :full | :no_memory | :rejected {
+        fail failure
+      }
+      tasks.StopReport(stop) => Log.line("can't start the next release: {stop}")
+    }
+
     save(false)
   }
 }
 
 // Stopping or recalling bad content has to work even when the disk is full, here and in save_call.
+// The store's reserve is for that alone, since one large wave could use it up.
 fn save_command(command: Command, may_advance: Bool) -> Text {
   database.change(rules.no_caller(), (state, tx) => {
-    if command is :withdraw(_) | :pause { tx.allow_when_full() }
+    claim if saved_state.Tx.allow_when_full called { rollout.advance never called }
+
+    if command is :withdraw(_) | :pause and not may_advance { tx.allow_when_full() }
     commands.run(edit state, command, tx.now, may_advance)
   })
 }
@@ -133,6 +147,8 @@ fn save_call(pass: KioskPass, call: Call, may_advance: Bool) -> Text {
       last trial.read_clocks returned reading and reading == clocks
     }
 
+    claim if saved_state.Tx.allow_when_full called { rollout.advance never called }
+
     name = pass.verify(state)
     kiosk = state.kiosk(name)
 
@@ -143,7 +159,8 @@ fn save_call(pass: KioskPass, call: Call, may_advance: Bool) -> Text {
       return none
     }
 
-    if call is :report(:failed, _) or state.must_revert(kiosk) { tx.allow_when_full() }
+    is_recall = call is :report(:failed, _) or state.must_revert(kiosk)
+    if is_recall and (call is :poll or not may_advance) { tx.allow_when_full() }
     some(calls.run(edit state, name, call, tx.now, trial.read_clocks(), may_advance))
   }) else fail Rejection.stale
 }

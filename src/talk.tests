@@ -1,7 +1,6 @@
 // These tests save to a real store on a fake disk. A scene's full disk refuses every write, but
 // this one gets back the space that the store has kept in reserve.
 import system { FakeDisk }
-import server/saved_state
 import ./museum { digest }
 
 with Fs, Disk, FileInfo, FileControl = FakeDisk.new()
@@ -36,10 +35,13 @@ test "a failure, a withdrawal and a revert are saved when the disk is full" {
     expect send(spare, "POLL") == "full"
     expect send(tester, "POLL") == "OK revert factory"
     expect send(tester, "APPLIED factory") == "OK"
+    expect send(none, "STATUS") == "OK blocked release=2"
   }
 
+  Disk.free_bytes = 1_000_000_000
   Disk.restart(0)
   with saved_state.Store = database.open_in("data") {
+    resume_queue()
     expect queries.run(database.state(), :status, Clock.now())
       == "OK rolling wave=1 release=2 passed=0 waiting=1"
   }
