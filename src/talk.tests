@@ -293,3 +293,21 @@ test "recalls that come at once are all saved, though a large release doesn't fi
     expect replies == ("OK", "OK", "OK", "OK")
   }
 }
+
+// The store takes back every change that's being saved along with one that doesn't fit. With this
+// much room, it goes on trying to write the wave.
+test "no recall is lost with another caller's try at starting the next release" {
+  set_time_limit(300s)
+  with saved_state.Store = database.open_in("data") {
+    _ = queue_wave_of(5_000)
+    Disk.free_bytes = 100_000
+    _ = tasks.map(["RESUME", "RESUME", "WITHDRAW 1", "WITHDRAW 1", "WITHDRAW 1"], line => {
+      for _ in 0..4 {
+        reply = send(none, line)
+        expect reply == "OK" or (line == "RESUME" and reply == "full")
+      }
+    })
+
+    expect send(none, "STATUS") == "OK blocked release=2"
+  }
+}
