@@ -143,7 +143,7 @@ The rest is only tested:
 - That POLL falls back on an unsaved revert when the disk can take nothing more.
 
 ## The code, in src/
-- **main**, **talk**, **sessions**, **tokens** and **protocol** take connections, sign callers in and parse their lines.
+- **main**, **talk**, **sessions**, **tokens** and **protocol** take connections, sign callers in and parse their lines. **turns** keeps a recall from being saved along with a change that may not fit.
 - **commands**, **fleet** and **queries** serve staff. **calls** serves kiosks, and **orders** decides what each should run. **neighbors** says when one has to wait for its room's sake, and **holds** when the whole queue has to.
 - **rollout** moves the queue along, with waves from **first_wave**, **wave_search** and **later_waves**.
 - **state** holds the saved **kiosks** and **releases**, and **safety** and **saved_waves** have the rules for every change. **trial** judges healthy reports.

@@ -18,6 +18,7 @@ import ./rollout
 import ./sessions { KioskPass, Session }
 import ./state { database, State }
 import ./trial
+import ./turns
 
 const max_line_size = 4_096
 
@@ -94,10 +95,19 @@ fn run_call(pass: KioskPass, call: Call) -> Text {
 }
 
 fn run_poll(pass: KioskPass) -> Text {
-  save_call(pass, :poll, true) catch error.Error(failure) {
+  save_poll(pass) catch error.Error(failure) {
     if failure.cause is not :full { fail failure }
     read_revert(database.state(), pass) else fail failure
   }
+}
+
+fn save_poll(pass: KioskPass) -> Text {
+  if not is_due_revert(database.state(), pass) { return save_call(pass, :poll, true) }
+  save_recall(may_advance => save_call(pass, :poll, may_advance))
+}
+
+fn is_due_revert(state: State, pass: KioskPass) -> Bool {
+  state.must_revert(state.kiosk(pass.verify(state)))
 }
 
 // A standing revert can be given without being saved, since the kiosk will be told it again.
@@ -127,41 +137,45 @@ fn save_recall(save: concurrent fn(Bool) -> Text fails Rejection | error.Error) 
 // Stopping or recalling bad content has to work even when the disk is full, here and in save_call.
 // The store's reserve is for that alone, since one large wave could use it up.
 fn save_command(command: Command, may_advance: Bool) -> Text {
-  database.change(rules.no_caller(), (state, tx) => {
-    claim if saved_state.Tx.allow_when_full called { rollout.advance never called }
+  turns.in_turn(is_urgent: not may_advance, () => {
+    database.change(rules.no_caller(), (state, tx) => {
+      claim if saved_state.Tx.allow_when_full called { rollout.advance never called }
 
-    if command is :withdraw(_) | :pause and not may_advance { tx.allow_when_full() }
-    commands.run(edit state, command, tx.now, may_advance)
+      if command is :withdraw(_) | :pause and not may_advance { tx.allow_when_full() }
+      commands.run(edit state, command, tx.now, may_advance)
+    })
   })
 }
 
 fn save_call(pass: KioskPass, call: Call, may_advance: Bool) -> Text {
-  database.change(rules.no_caller(), (state, tx) => {
-    // The kiosk's token is checked again for each call.
-    claim before calls.run(_, caller, _, _, _, _) {
-      last KioskPass.verify returned verified and verified == caller
-    }
+  turns.in_turn(is_urgent: not may_advance, () => {
+    database.change(rules.no_caller(), (state, tx) => {
+      // The kiosk's token is checked again for each call.
+      claim before calls.run(_, caller, _, _, _, _) {
+        last KioskPass.verify returned verified and verified == caller
+      }
 
-    // A trial goes by the server's own clocks, as they are when the change gets its turn.
-    claim before calls.run(_, _, _, _, clocks, _) {
-      last trial.read_clocks returned reading and reading == clocks
-    }
+      // A trial goes by the server's own clocks, as they are when the change gets its turn.
+      claim before calls.run(_, _, _, _, clocks, _) {
+        last trial.read_clocks returned reading and reading == clocks
+      }
 
-    claim if saved_state.Tx.allow_when_full called { rollout.advance never called }
+      claim if saved_state.Tx.allow_when_full called { rollout.advance never called }
 
-    name = pass.verify(state)
-    kiosk = state.kiosk(name)
+      name = pass.verify(state)
+      kiosk = state.kiosk(name)
 
-    // Such a report is stale, but the kiosk isn't to blame if its POLL went unsaved. Saving its row
-    // as it is gets it `ERR down` instead, for as long as the disk is full.
-    if calls.confirms_uncollected_revert(state, kiosk, call) {
-      state.kiosks.put(name, kiosk)
-      return none
-    }
+      // Such a report is stale, but the kiosk isn't to blame if its POLL went unsaved. Saving its
+      // row as it is gets it `ERR down` instead, for as long as the disk is full.
+      if calls.confirms_uncollected_revert(state, kiosk, call) {
+        state.kiosks.put(name, kiosk)
+        return none
+      }
 
-    is_recall = call is :report(:failed, _) or state.must_revert(kiosk)
-    if is_recall and (call is :poll or not may_advance) { tx.allow_when_full() }
-    some(calls.run(edit state, name, call, tx.now, trial.read_clocks(), may_advance))
+      is_recall = call is :report(:failed, _) or state.must_revert(kiosk)
+      if is_recall and not may_advance { tx.allow_when_full() }
+      some(calls.run(edit state, name, call, tx.now, trial.read_clocks(), may_advance))
+    })
   }) else fail Rejection.stale
 }
 
