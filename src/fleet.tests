@@ -127,3 +127,25 @@ test "a kiosk goes back to its newest good release, even if it passed an older o
   _ = museum.call("c", "FAILED 3")
   expect museum.poll("c") == "revert 2"
 }
+
+// Door polls, and does as README.md tells a kiosk to. `running` is what it really shows.
+fn obey(edit museum: Museum, edit running: Text) {
+  order = museum.poll("door")
+  [action, content] = order.words().list()[..] else panic("an order has two words")
+  if action == "keep" { return }
+  running = content
+  expect museum.call("door", "APPLIED {content}") == "OK"
+}
+
+test "a kiosk that was retired during a withdrawal leaves that release when it's added again" {
+  var museum = Museum.of(["door touch en lobby", "east touch en atrium", "west touch en atrium"])
+  museum.roll_out("spring", "first=west")
+  for line in ["RETIRE door", "WITHDRAW 1", "ADD door touch en lobby"] {
+    expect museum.staff(line).starts_with("OK")
+  }
+
+  expect museum.call("door", "POLL") == "OK keep factory"
+  var running = "1"
+  obey(edit museum, edit running)
+  expect running == "factory"
+}
