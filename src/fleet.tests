@@ -149,3 +149,32 @@ test "a kiosk that was retired during a withdrawal leaves that release when it's
   obey(edit museum, edit running)
   expect running == "factory"
 }
+
+type Number = Int where 1 <= it <= 3
+type Event = release | withdraw(Number) | add_again | break_down | reset
+type Rounds = List<[Event; 3]> where it.size <= 8
+
+test "a kiosk that has obeyed its POLL shows what staff see in KIOSKS" (rounds: Rounds) {
+  var museum = Museum.of(["door touch en lobby"]), running = "factory", withdrawn = Set<Text>()
+  for events in rounds {
+    for event in events {
+      match event {
+        :release => {
+          _ = museum.queue("r{museum.state.releases.size()}")
+          obey(edit museum, edit running)
+          _ = museum.report_healthy("door", running, times: 5)
+        }
+        :withdraw(id) => if museum.staff("WITHDRAW {id}") == "OK" { withdrawn.add("{id}") }
+        :add_again => for line in ["RETIRE door", "ADD door touch en lobby"] {
+          _ = museum.staff(line)
+        }
+        :break_down => _ = museum.call("door", "FAILED {running}")
+        :reset => running = "factory"
+      }
+    }
+
+    obey(edit museum, edit running)
+    expect not withdrawn.has(running)
+    expect museum.staff("KIOSKS").contains("door touch en lobby {running} ")
+  }
+}
