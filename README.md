@@ -40,7 +40,7 @@ Names have 1 to 64 of `a-z 0-9 - _ .`. There's room for 5,000 kiosks and 100,000
 | Request | What it does |
 |-|-|
 | `STAFF token` | Signs in. |
-| `ADD kiosk model language room` | Adds a kiosk, and replies with its token. |
+| `ADD kiosk model language room` | Adds a kiosk, and replies with its token. It's taken to be on its factory content, even if it was retired while running a release. |
 | `DESCRIBE kiosk model language room` | Changes its description. |
 | `TOKEN kiosk` | Replaces its token, and replies with the new one. |
 | `AWAY kiosk`, `BACK kiosk` | Takes it out of service, so that no wave picks it or waits for it, or puts it back. |
@@ -98,10 +98,12 @@ Free some space before you restart the server. If it starts on a full disk it st
 | Request | What it does |
 |-|-|
 | `KIOSK kiosk token` | Signs in. |
-| `POLL` | Replies `install`, `revert` or `keep`, and then `factory` or `id location sha256 wait`. For the first two, fetch that content, check its digest and apply it. |
+| `POLL` | Replies `install`, `revert` or `keep`, and then `factory` or `id location sha256 wait`. |
 | `APPLIED content` | Confirms that it's running. Any trial of it starts over. |
 | `HEALTHY content` | Replies `trying` or `passed`. To pass, keep this up for `wait` seconds, with no gap of more than a quarter of that. |
 | `FAILED content` | Says that it couldn't be applied, or has stopped working. POLL next. |
+
+**Every reply to POLL names what the kiosk should be running.** For `install` or `revert`, fetch that content, check its digest, apply it and send APPLIED. If `keep` names other content, or another digest, than the kiosk is running, it also applies what's named and sends APPLIED. That includes `keep factory`.
 
 Poll every minute or so, even after passing a trial, and after `ERR stale`.
 

@@ -132,7 +132,7 @@ test "a kiosk goes back to its newest good release, even if it passed an older o
 fn obey(edit museum: Museum, edit running: Text) {
   order = museum.poll("door")
   [action, content] = order.words().list()[..] else panic("an order has two words")
-  if action == "keep" { return }
+  if action == "keep" and content == running { return }
   running = content
   expect museum.call("door", "APPLIED {content}") == "OK"
 }
