@@ -1,3 +1,4 @@
+import tasks
 import ./museum { digest, Museum }
 
 // Every kiosk has passed release 1. A release's waves here are a, then b and c, and then d.
@@ -110,4 +111,27 @@ test "a kiosk that was put in a wave by mistake still isn't given a release that
   _ = museum.queue("english", "languages=en")
   museum.state.edit_kiosk("b", kiosk => { kiosk.member_of = ReleaseId(1) })
   expect museum.poll("b") == "keep factory"
+}
+
+test "a POLL spends no time on a long history of releases that the kiosk can't have" {
+  set_time_limit(120s)
+  (status, audience): (releases.Status, Str) = each(
+    (:queued, ""),
+    (:withdrawn(none), ""),
+    (:live, "rooms=foyer,shop"),
+    (:live, "models=wall"),
+    (:live, "languages=fr rooms=foyer,hall"),
+  )
+  var museum = Museum.of(["a m en hall", "b wall fr foyer"])
+  expect museum.staff("PAUSE") == "OK" and museum.queue("r1", audience) == "OK 1"
+  release = museum.state.release(ReleaseId(1))
+  for id in 1..=5_000 {
+    museum.state.releases.put(ReleaseId(id), releases.Release { ..release, name: "r{id}", status })
+  }
+
+  order = tasks.isolated(limits: tasks.Limits { cpu: :total(1ms) }, () => {
+    next_order(museum.state, "a", museum.state.kiosk("a"), museum.now)
+  })
+
+  expect order == Order { action: :keep, content: none }
 }
