@@ -34,7 +34,7 @@ And on another connection:
 ## The protocol
 A request is one line of up to 4,096 bytes, and the first has to sign in. The reply is `OK …` or `ERR word`, and src/rejection.stet explains the words. A rejected request changes nothing. After `ERR down` or no reply, a write may or may not have been saved, so connect and send it again: a repeated ADD or RELEASE gets `ERR exists`, and TOKEN replaces a token that was lost. A connection is closed after five idle minutes, or five idle seconds if the server is full and a new caller needs its place.
 
-Names have 1 to 64 of `a-z 0-9 - _ .`. There's room for 5,000 kiosks and 100,000 releases.
+Names have 1 to 64 of `a-z 0-9 - _ .`. There's room for 5,000 kiosks and 100,000 releases. A POLL skips the releases that aren't on offer to its kiosk without reading them. The exception is a live one that's newer than the kiosk's content, and only leaves it out by a list of four or more names, so tens of thousands of those would slow it.
 
 ### Staff
 | Request | What it does |
@@ -139,14 +139,14 @@ Checked at run time, and nothing is saved if a check fails. It's proved that a w
 
 The rest is only tested:
 - Parsing and the wording of replies, and that no reply to a caller who has signed in depends on another's token.
-- That a safe first wave is found when there is one, that it only adds to the named kiosks for what they leave untried, that a later wave is as large as it may be, who WAITING lists and STATUS counts, and that the queue keeps moving: the request that ends a hold moves it on, and a release that has started becomes live if there's no pause and every kiosk in service behaves and isn't dark. Random histories are compared with a separate record of the rules, and test/largest_fleet.py takes 5,000 kiosks through a rollout on the built server. slow/dark_fleet.py, which is run by hand, has them all go dark.
+- That a safe first wave is found when there is one, that it only adds to the named kiosks for what they leave untried, that a later wave is as large as it may be, who WAITING lists and STATUS counts, and that the queue keeps moving: the request that ends a hold moves it on, and a release that has started becomes live if there's no pause and every kiosk in service behaves and isn't dark. Random histories are compared with a separate record of the rules, and test/largest_fleet.py takes 5,000 kiosks through a rollout on the built server. test/longest_history.py times their POLLs with 100,000 releases. slow/dark_fleet.py, which is run by hand, has them all go dark.
 - That confirmed writes survive crashes and power failures.
 - That WITHDRAW, PAUSE, FAILED and reverts get through when room is short, whatever is queued next. src/talk.tests fills a fake disk, test/short_of_room.py fills the built server's memory, and test/many_connections.py takes all of its connections and leaves them idle. They can't if the disk refuses every write, if its reserve is used up, or if every connection is busy. Kiosks have no quota, so one faulty kiosk can cause either of the last two.
 - That POLL falls back on an unsaved revert when the disk can take nothing more.
 
 ## The code, in src/
 - **main**, **talk**, **sessions**, **tokens** and **protocol** take connections, sign callers in and parse their lines. **turns** keeps a recall from being saved along with a change that may not fit.
-- **commands**, **fleet** and **queries** serve staff. **calls** serves kiosks, and **orders** decides what each should run. **neighbors** says when one has to wait for its room's sake, and **holds** when the whole queue has to.
+- **commands**, **fleet** and **queries** serve staff. **calls** serves kiosks, and **orders** decides what each should run, finding releases by their **tags**. **neighbors** says when one has to wait for its room's sake, and **holds** when the whole queue has to.
 - **rollout** moves the queue along, with waves from **first_wave**, **wave_search** and **later_waves**.
 - **state** holds the saved **kiosks** and **releases**, and **safety** and **saved_waves** have the rules for every change. **trial** judges healthy reports.
 - **effects** and **evidence** are only for proofs: what each request may change, and what it takes to pass a trial.

@@ -6,6 +6,7 @@ import ./names { Name, ReleaseId }
 import ./neighbors
 import ./releases
 import ./state { State }
+import ./tags { Tag }
 
 pub type Action = install | revert | keep
 
@@ -82,10 +83,46 @@ fn newer_release(state: State, name: Name, kiosk: Kiosk, now: Moment) -> Release
     if is_on_offer(state, name, kiosk, id, now) { result is some(given) and given >= id }
   }
 
-  floor = max(kiosk.content else ReleaseId(0), kiosk.failed_through)
-  for row in state.releases.all().after(floor).reversed() {
+  var newest: ReleaseId? = none
+  own_tags = tags.of_profile(kiosk.profile)
+  for done, tag in own_tags {
+    invariant every id: ReleaseId {
+      every earlier in own_tags[..done] {
+        if is_on_offer(state, name, kiosk, id, now) and has_tag(state, id, earlier) {
+          newest is some(given) and given >= id
+        }
+      }
+    }
+
+    floor = newest else max(kiosk.content else ReleaseId(0), kiosk.failed_through)
+    newest = newest_with_tag(state, name, kiosk, now, tag, floor) else newest
+  }
+
+  newest
+}
+
+fn newest_with_tag(
+  state: State,
+  name: Name,
+  kiosk: Kiosk,
+  now: Moment,
+  tag: Tag,
+  floor: ReleaseId,
+) -> ReleaseId? {
+  claim if result is some(id) { id > floor }
+  claim every id: ReleaseId {
+    if id > floor and is_on_offer(state, name, kiosk, id, now) and has_tag(state, id, tag) {
+      result is some(given) and given >= id
+    }
+  }
+
+  for row in state.releases.all_with_key(it => it.offered, tag).after(floor).reversed() {
     invariant every later: ReleaseId {
-      if is_on_offer(state, name, kiosk, later, now) { _rest.rows_left().has(later) }
+      if later > floor
+          and is_on_offer(state, name, kiosk, later, now)
+          and has_tag(state, later, tag) {
+        _rest.rows_left().has(later)
+      }
     }
 
     id = row.key()
@@ -96,6 +133,10 @@ fn newer_release(state: State, name: Name, kiosk: Kiosk, now: Moment) -> Release
   }
 
   none
+}
+
+spec fn has_tag(state: State, id: ReleaseId, tag: Tag) -> Bool {
+  state.releases.row(id) is some(release) and tags.is_tag_of(release.audience, tag)
 }
 
 pub spec fn is_withdrawn(state: State, content: ReleaseId?) -> Bool {

@@ -135,3 +135,15 @@ test "a POLL spends no time on a long history of releases that the kiosk can't h
 
   expect order == Order { action: :keep, content: none }
 }
+
+test "a new kiosk gets the newest live release for it, however each one's audience was given" {
+  audiences = ["", "rooms=hall", "rooms=hall,loft models=m,wall", "rooms=hall,loft,nook,shed"]
+  var museum = Museum.of(["a m en hall", "b m en loft"])
+  for name in ["first", "second"] { museum.roll_out(name, each(audiences)) }
+  for name, rooms in Map.of_pairs([("few", "loft"), ("many", "loft,nook,shed,shop")]) {
+    museum.roll_out(name, "rooms={rooms}")
+  }
+
+  _ = museum.staff("ADD c m en hall")
+  expect museum.poll("c") == "install 2"
+}

@@ -7,17 +7,38 @@ import ./rejection { Rejection }
 import ./releases { Release, Status }
 import ./safety
 import ./saved_waves
+import ./tags { Tag }
 import ./trial { Reading }
 
 pub const max_kiosks = 5_000
 pub const max_releases = 100_000
 
-pub data ReleaseIndexes { name: store.Index<Name>, queue: store.Index<ReleaseId> }
+pub data ReleaseIndexes {
+  name: store.Index<Name>,
+  queue: store.Index<ReleaseId>,
+  offered: store.Index<Tag>,  // The releases that are rolling out or live.
+}
 
 pub ReleaseIndexes is store.Indexes<ReleaseId, Release> {
   fn add_keys(edit self, id: ReleaseId, release: Release) {
+    claim every tag: Tag {
+      @offered.has(tag)
+        == ((old @offered).has(tag)
+          or (release.status is :rolling(_) | :live and tags.is_tag_of(release.audience, tag)))
+    }
+
     @name.add_unique(release.name)
     if release.status is :queued | :rolling(_) { @queue.add(id) }
+    if release.status is :rolling(_) | :live {
+      own_tags = tags.of_audience(release.audience)
+      for done, tag in own_tags {
+        invariant every other: Tag {
+          @offered.has(other) == ((old @offered).has(other) or own_tags[..done].has(other))
+        }
+
+        @offered.add(tag)
+      }
+    }
   }
 }
 
