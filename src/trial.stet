@@ -117,7 +117,6 @@ proof fn streak_has_no_silence(reports: [Report], wait: WaitSeconds, moment: Int
   }
 
   if reports.size > 0 {
-    streak_is_within_reports(reports[..reports.size - 1], wait)
     streak_has_no_silence(reports[..reports.size - 1], wait, moment)
   }
 }
