@@ -253,12 +253,13 @@ fn room_after_recall(size: Int, way: Str, has_next: Bool) -> Int {
     if not has_next { expect send(none, "WITHDRAW 2") == "OK" }
     if way != "withdrawal" { expect send(kiosk, "POLL").starts_with("OK install 1") }
     if way == "failure" { expect send(none, "AWAY k0") == "OK" }
-    if way == "revert" { _ = (send(kiosk, "FAILED 1"), send(kiosk, "POLL")) }
+    if way is "revert" | "retirement" { _ = (send(kiosk, "FAILED 1"), send(kiosk, "POLL")) }
 
     Disk.free_bytes = 0
     reply = match way {
       "withdrawal" => send(none, "WITHDRAW 1")
       "failure" => send(kiosk, "FAILED 1")
+      "retirement" => send(none, "RETIRE k0")
       else => send(kiosk, "APPLIED factory")
     }
 
@@ -271,7 +272,7 @@ fn room_after_recall(size: Int, way: Str, has_next: Bool) -> Int {
 
 test "a full disk saves as many recalls whatever is queued next" {
   set_time_limit(120s)
-  (size, way) = (each(2_000, 2), each("withdrawal", "failure", "revert"))
+  (size, way) = (each(2_000, 2), each("withdrawal", "failure", "revert", "retirement"))
   expect room_after_recall(size, way, has_next: true)
     >= room_after_recall(size, way, has_next: false)
 }
