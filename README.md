@@ -126,7 +126,7 @@ Proved:
 - A kiosk only passes a release by its own HEALTHY reports for that release. The ones accepted since its last APPLIED must span the whole waiting period, with no gap of more than a quarter of it. That's by the machine's steady clock, which can't be set, except that a gap with a restart in it goes by the ordinary one. No other request, from anyone, counts toward a pass.
 - When a release starts, each kiosk on its `first=` list that's in service, and that the release is for, is in its first wave. That a name gives no place later is only tested.
 - The plan for a later wave has at most twice as many kiosks as have passed. Counting the passes, and that no other kiosk joins the wave, are only tested.
-- A change that may draw on the disk's reserve never moves the queue on.
+- A WITHDRAW, PAUSE or kiosk's call that asks for the disk's reserve never moves the queue on in the same change. That RETIRE doesn't is only tested.
 - No staff request runs until the server library has accepted a staff token on that connection. Each call of a kiosk's is checked against the saved hash of its token, and a refusal says only that they don't match, though how long it takes isn't covered. Hashing the tokens, and that TOKEN stops the old one from working, are only tested.
 - A kiosk's call can't add, remove, describe or report for any other kiosk, change its own description, or queue a release. It can only withdraw the release that it was given, by FAILED, and not once that's live.
 

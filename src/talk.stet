@@ -82,6 +82,12 @@ fn run_command(command: Command) -> Text {
   match command {
     :withdraw(_) => save_recall(may_advance => save_command(command, may_advance))
     :pause => save_command(command, false)
+    // The store lets any removal use its reserve, so no wave may be saved along with one.
+    :change_fleet(_, :retire) => {
+      reply = save_command(command, false)
+      resume_queue()
+      reply
+    }
     else => save_command(command, true)
   }
 }
@@ -179,11 +185,13 @@ fn save_call(pass: KioskPass, call: Call, may_advance: Bool) -> Text {
   }) else fail Rejection.stale
 }
 
-// Starts a release that save_recall had to leave waiting. The server has to start even if this
+// Starts a release that an earlier change left waiting. The server has to start even if this
 // fails, so that bad content can still be recalled.
 pub fn resume_queue() {
   tasks.isolated(() => {
-    database.change(rules.no_caller(), (state, tx) => rollout.advance(edit state, tx.now))
+    turns.in_turn(is_urgent: false, () => {
+      database.change(rules.no_caller(), (state, tx) => rollout.advance(edit state, tx.now))
+    })
   }) catch e {
     Log.line("can't start the next release: {e}")
   }
