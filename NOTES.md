@@ -1,7 +1,7 @@
 # Notes
 
 ## Open questions about the spec
-- What should `first=` do when it names every kiosk in service of a shared room, or leaves no safe way to cover the other models and languages? The ticket puts every named kiosk in the first wave, and rules 3, 4 and 9 forbid that wave. For now such a release doesn't start: RELEASE gets `ERR no_safe_wave`, and one that's already queued is `blocked`. The other choice is to leave a named kiosk out, which would weaken rule 14.
+None.
 
 ## Rules that must always hold
 1. Silence never counts as a successful trial. A wave only opens after the kiosks before it have reported healthy throughout the waiting period, apart from any that staff have marked away.
@@ -33,6 +33,7 @@ While a release with `watch=` is rolling out, a kiosk is *dark* if it's in servi
 - The kiosk that a room keeps out of a first wave has to be in service, but needn't be affected by the release. A room's only kiosk may be in the wave.
 - Apart from the kiosks named in `first=`, a first wave prefers those that have called in the last ten minutes, and rooms where another one has too. The search for it gives up after 20,000 tries, even if there is a safe wave. The release then gets `ERR gave_up`, or is `blocked` if it was already queued.
 - `first=` goes by the fleet as it is when the release starts, so a name that was retired and added again before then means the new kiosk. A kiosk that was passed over can still be picked like any other, as a stand-in or for a later wave.
+- No kiosk named in `first=` is left out to make a first wave safe. If the names leave no safe wave, RELEASE gets `ERR no_safe_wave`, and a release that's already queued is `blocked`.
 - A RELEASE with several faults gets the first of `bad`, `exists`, `full`, `missing`, and what planning its wave finds.
 - While a first wave is open, it gains any kiosks that a change to the fleet calls for, such as a stand-in for one that's away. That goes on during a hold, even if all of its kiosks have passed. If it can't stay safe, the change is refused.
 - A kiosk in a wave can't be described or retired until that rollout ends. It stays in the wave if it's marked away.
