@@ -120,7 +120,8 @@ test "a kiosk goes back to its newest good release, even if it passed an older o
   expect museum.apply("c") == "factory"
   museum.pass("c")
   _ = museum.staff("DESCRIBE c m en hall")
-  museum.pass("c")
+  expect museum.apply("c") == "2"
+  expect museum.report_healthy("c", "2", times: 5) == "OK passed"
 
   _ = museum.queue("bad", "rooms=hall")
   _ = museum.poll("c")
@@ -138,7 +139,7 @@ fn obey(edit museum: Museum, edit running: Text) {
 }
 
 test "a kiosk that was retired during a withdrawal leaves that release when it's added again" {
-  var museum = Museum.of(["door touch en lobby", "east touch en atrium", "west touch en atrium"])
+  var museum = Museum.galleries()
   museum.roll_out("spring", "first=west")
   for line in ["RETIRE door", "WITHDRAW 1", "ADD door touch en lobby"] {
     expect museum.staff(line).starts_with("OK")

@@ -1,40 +1,12 @@
-import ./museum { digest, Museum }
-
-// A release goes to door, then east, then west.
-fn galleries() -> Museum {
-  Museum.of(["door touch en lobby", "east touch en atrium", "west touch en atrium"])
-}
-
-fn Museum.release(edit self, name: Str, options: Str = "") -> Text {
-  @staff("RELEASE {name} /{name} {digest} 40 {options}")
-}
-
-// The kiosk takes its order, and reports healthy for just the waiting period.
-fn Museum.pass_trial(edit self, kiosk: Str, calling: [Str] = []) {
-  content = @apply(kiosk)
-  for _ in 0..8 {
-    expect @call(kiosk, "HEALTHY {content}") == "OK trying"
-    @wait(5, calling)
-  }
-
-  expect @call(kiosk, "HEALTHY {content}") == "OK passed"
-}
-
-// Time passes, in which just these kiosks go on calling.
-fn Museum.wait(edit self, seconds: Int, calling: [Str] = []) {
-  for _ in 0..seconds {
-    @now += 1s
-    for kiosk in calling { _ = @poll(kiosk) }
-  }
-}
+import ./museum { Museum }
 
 // ## Pauses
 
 test "a release that's queued during a pause starts at RESUME" {
-  var museum = galleries()
+  var museum = Museum.galleries()
   for _ in 0..2 { expect museum.staff("PAUSE") == "OK" }
   expect museum.staff("STATUS") == "OK idle paused"
-  expect museum.release("spring") == "OK 1"
+  expect museum.queue("spring") == "OK 1"
   expect museum.staff("STATUS") == "OK queued release=1 paused"
   expect museum.staff("WAITING") == "OK 0"
   expect museum.call("door", "POLL") == "OK keep factory"
@@ -45,11 +17,11 @@ test "a release that's queued during a pause starts at RESUME" {
 }
 
 test "a trial goes on during a pause, but the next wave and its orders wait" {
-  var museum = galleries()
-  _ = museum.release("spring")
+  var museum = Museum.galleries()
+  _ = museum.queue("spring")
   expect museum.poll("door") == "install 1"
   _ = museum.staff("PAUSE")
-  museum.pass_trial("door")
+  museum.pass("door")
   expect museum.staff("STATUS") == "OK rolling wave=1 release=1 passed=1 waiting=0 paused"
   _ = museum.staff("RESUME")
   expect museum.staff("STATUS") == "OK rolling wave=2 release=1 passed=1 waiting=1"
@@ -60,11 +32,11 @@ test "a trial goes on during a pause, but the next wave and its orders wait" {
 }
 
 test "a release that has passed everywhere isn't live until RESUME, which also starts the next" {
-  var museum = galleries()
-  for name in ["spring", "summer"] { _ = museum.release(name, "rooms=lobby") }
+  var museum = Museum.galleries()
+  for name in ["spring", "summer"] { _ = museum.queue(name, "rooms=lobby") }
   _ = museum.poll("door")
   _ = museum.staff("PAUSE")
-  museum.pass_trial("door")
+  museum.pass("door")
   expect museum.staff("STATUS") == "OK rolling wave=1 release=1 passed=1 waiting=0 paused"
   _ = museum.staff("RESUME")
   expect museum.staff("RELEASES").contains("40 live")
@@ -72,11 +44,11 @@ test "a release that has passed everywhere isn't live until RESUME, which also s
 }
 
 test "live releases, failures, withdrawals and reverts go on during a pause, and don't end it" {
-  var museum = galleries()
-  _ = museum.release("first")
-  for name in ["door", "east", "west"] { museum.pass_trial(name) }
-  expect museum.release("second", "rooms=lobby") == "OK 2"
-  expect museum.release("third") == "OK 3"
+  var museum = Museum.galleries()
+  _ = museum.queue("first")
+  for name in ["door", "east", "west"] { museum.pass(name) }
+  expect museum.queue("second", "rooms=lobby") == "OK 2"
+  expect museum.queue("third") == "OK 3"
   expect museum.poll("door") == "install 2"
   _ = museum.staff("PAUSE")
   _ = museum.staff("ADD till touch en shop")
@@ -91,10 +63,10 @@ test "live releases, failures, withdrawals and reverts go on during a pause, and
 }
 
 test "a kiosk whose order is held still gets its revert, and then a live release" {
-  var museum = galleries()
+  var museum = Museum.galleries()
   museum.roll_out("first")
   _ = museum.staff("ADD till touch en shop")
-  _ = museum.release("second", "rooms=shop")
+  _ = museum.queue("second", "rooms=shop")
   _ = museum.staff("PAUSE")
   _ = museum.call("till", "FAILED factory")
   expect museum.poll("till") == "revert factory"
@@ -105,10 +77,10 @@ test "a kiosk whose order is held still gets its revert, and then a live release
 }
 
 test "a pause refuses what was refused before, and a first wave still gains its stand-in" {
-  var museum = galleries()
-  _ = museum.release("spring")
+  var museum = Museum.galleries()
+  _ = museum.queue("spring")
   _ = museum.staff("PAUSE")
-  expect museum.release("summer", "rooms=loft") == "ERR nobody"
+  expect museum.queue("summer", "rooms=loft") == "ERR nobody"
   expect museum.staff("RETIRE door") == "ERR in_wave"
   expect museum.staff("AWAY door") == "OK"
   expect museum.waiting() == "east"
@@ -117,9 +89,9 @@ test "a pause refuses what was refused before, and a first wave still gains its 
 }
 
 test "a release with no safe first wave is only shown as blocked after RESUME" {
-  var museum = galleries()
+  var museum = Museum.galleries()
   _ = museum.staff("PAUSE")
-  _ = museum.release("spring", "rooms=lobby")
+  _ = museum.queue("spring", "rooms=lobby")
   _ = museum.staff("AWAY door")
   expect museum.staff("STATUS") == "OK queued release=1 paused"
   expect museum.staff("RESUME") == "OK"
@@ -129,31 +101,31 @@ test "a release with no safe first wave is only shown as blocked after RESUME" {
 // ## Dark kiosks
 
 test "a release's watch may come anywhere among its options, and is listed last" {
-  var museum = galleries()
+  var museum = Museum.galleries()
   seconds = each(1, 60, 2_592_000)
   options = each("watch={seconds} rooms=lobby", "rooms=lobby watch={seconds}")
-  expect museum.release("spring", options) == "OK 1"
+  expect museum.queue("spring", options) == "OK 1"
   expect museum.staff("RELEASES").ends_with(" 40 rolling wave=1 rooms=lobby watch={seconds}")
-  museum.pass_trial("door")
+  museum.pass("door")
   expect museum.staff("RELEASES")
     .ends_with(" live models=touch languages=en rooms=lobby watch={seconds}")
 }
 
 // Door has just passed a release with a watch of a minute, and east's wave is open.
 fn after_door(options: Str = "watch=60") -> Museum {
-  var museum = galleries()
-  expect museum.release("spring", options) == "OK 1"
-  museum.pass_trial("door")
+  var museum = Museum.galleries()
+  expect museum.queue("spring", options) == "OK 1"
+  museum.pass("door")
   museum
 }
 
 // The last wave has passed, but door has gone dark.
 fn after_west() -> Museum {
   var museum = after_door()
-  museum.pass_trial("east", calling: ["door"])
+  museum.pass("east", calling: ["door"])
   expect museum.poll("west") == "install 1"
   museum.wait(61, calling: ["east", "west"])
-  museum.pass_trial("west", calling: ["east"])
+  museum.pass("west", calling: ["east"])
   expect museum.staff("STATUS") == "OK rolling wave=3 release=1 passed=3 waiting=1 dark=1"
   museum
 }
@@ -186,7 +158,7 @@ test "a trial goes on while a kiosk is dark, and any call of that kiosk's opens 
   expect museum.poll("east") == "install 1"
   museum.wait(61, calling: ["east"])
   expect museum.poll("east") == "install 1"
-  museum.pass_trial("east")
+  museum.pass("east")
   expect museum.staff("STATUS") == "OK rolling wave=2 release=1 passed=2 waiting=1 dark=1"
   expect museum.call("west", "POLL") == "OK keep factory"
   expect museum.call("door", each("POLL", "HEALTHY 1", "APPLIED 1")).starts_with("OK")
@@ -201,13 +173,13 @@ test "marking the dark kiosk away makes the release live, and then nobody is dar
   _ = museum.staff("BACK door")
   museum.now += 1h
   expect museum.staff("STATUS") == "OK idle"
-  expect museum.release("summer", "watch=60") == "OK 2"
+  expect museum.queue("summer", "watch=60") == "OK 2"
   expect museum.staff("STATUS") == "OK rolling wave=1 release=2 passed=0 waiting=1"
 }
 
 test "a dark kiosk is listed once, RESUME leaves it dark, and it can still be recalled" {
-  var museum = galleries()
-  _ = museum.release("spring", "watch=60")
+  var museum = Museum.galleries()
+  _ = museum.queue("spring", "watch=60")
   expect museum.poll("door") == "install 1"
   museum.wait(61)
   expect museum.waiting() == "door"
@@ -247,7 +219,7 @@ test "a hold lasts until the pause has ended and every dark kiosk has called, in
 
 test "the POLL that ends a hold is answered before the next release starts" {
   var museum = after_west()
-  expect museum.release("summer", "rooms=lobby") == "OK 2"
+  expect museum.queue("summer", "rooms=lobby") == "OK 2"
   expect museum.poll("door") == "keep 1"
   expect museum.staff("STATUS") == "OK rolling wave=1 release=2 passed=0 waiting=1"
   expect museum.poll("door") == "install 2"
@@ -275,8 +247,8 @@ test "a release that kills each kiosk after its trial stops at the second wave" 
     for i in 1..=3 { _ = museum.staff("ADD {room}{i} touch en {room}") }
   }
 
-  _ = museum.release("spring", "watch=30")
-  for name in ["a1", "b1"] { museum.pass_trial(name) }
+  _ = museum.queue("spring", "watch=30")
+  for name in ["a1", "b1"] { museum.pass(name) }
   expect museum.poll("c1") == "keep factory"
   museum.now += 24h
   expect museum.staff("STATUS") == "OK rolling wave=2 release=1 passed=2 waiting=3 dark=2"

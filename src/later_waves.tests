@@ -1,19 +1,12 @@
 import ./museum { Museum }
 
-// `door` is a room by itself, so it's in the first wave.
-fn gallery(others: [Str]) -> Museum {
-  var museum = Museum.of(["door touch en lobby", "east touch en atrium", "west touch en atrium"])
-  for line in others { expect museum.staff("ADD {line}").starts_with("OK") }
-  museum
-}
-
 fn expect_waves(edit museum: Museum, waves: [Str]) {
   for wave in waves { expect museum.pass_wave() == wave }
   expect museum.staff("RELEASES").contains(" live ")
 }
 
 test "a later wave leaves one of a room's two kiosks for the next" {
-  var museum = gallery([])
+  var museum = Museum.galleries()
   _ = museum.queue("spring")
   expect museum.pass_wave() == "door"
   expect museum.staff("STATUS") == "OK rolling wave=2 release=1 passed=1 waiting=1"
@@ -25,13 +18,13 @@ test "a later wave leaves one of a room's two kiosks for the next" {
 }
 
 test "a later wave takes all but one of a room" {
-  var museum = gallery(["mid touch en atrium", "till wall en shop"])
+  var museum = Museum.galleries(["mid touch en atrium", "till wall en shop"])
   _ = museum.queue("spring")
   expect_waves(edit museum, ["door till", "east mid", "west"])
 }
 
 test "a room's only kiosk in service joins a later wave" {
-  var museum = gallery([])
+  var museum = Museum.galleries()
   _ = museum.staff("AWAY west")
   _ = museum.queue("spring")
   expect museum.pass_wave() == "door"
@@ -40,7 +33,7 @@ test "a room's only kiosk in service joins a later wave" {
 }
 
 test "the kiosk that's left out may be unaffected, but has to be in service" {
-  var museum = gallery(["sign wall en atrium"])
+  var museum = Museum.galleries(["sign wall en atrium"])
   _ = museum.queue("spring", "models=touch")
   is_sign_away = each(false, true)
   if is_sign_away { expect museum.staff("AWAY sign") == "OK" }
@@ -49,7 +42,8 @@ test "the kiosk that's left out may be unaffected, but has to be in service" {
 }
 
 test "the kiosk that's left out may have passed, but has to be in service" {
-  var museum = gallery(["mid touch en atrium", "north touch en atrium", "till touch en shop"])
+  var museum =
+    Museum.galleries(["mid touch en atrium", "north touch en atrium", "till touch en shop"])
   _ = museum.queue("spring")
   expect museum.pass_wave() == "door"
   expect museum.waiting() == "east mid"
@@ -61,7 +55,7 @@ test "the kiosk that's left out may have passed, but has to be in service" {
 }
 
 test "another room's last kiosk takes the place of one that's left out" {
-  var museum = gallery(["zoo touch en yard"])
+  var museum = Museum.galleries(["zoo touch en yard"])
   _ = museum.queue("spring")
   expect_waves(edit museum, ["door", "east zoo", "west"])
 }

@@ -11,7 +11,14 @@ import ./trial { Reading }
 
 pub const digest = "0123456789abcdef0123456789abcdef0123456789abcdef0123456789abcdef"
 
-pub data Museum { state: State = State {}, now: Moment = Moment.epoch() }
+// Left to itself, the server sends a release to door, then east, then west.
+pub const gallery_kiosks = ["door touch en lobby", "east touch en atrium", "west touch en atrium"]
+
+pub data Museum {
+  state: State = State {},
+  now: Moment = Moment.epoch(),
+  wait_seconds: Int = 60,  // The waiting period that `queue` gives each release.
+}
 
 // A museum's two clocks always agree. main.tests has the tests in which they don't.
 pub fn reading_at(now: Moment) -> Reading {
@@ -23,6 +30,11 @@ pub fn Museum.of(lines: [Str]) -> Museum {
   var museum = Museum {}
   for line in lines { expect museum.staff("ADD {line}").starts_with("OK") }
   museum
+}
+
+// Has door, east, west and any others, and a waiting period of 40 seconds.
+pub fn Museum.galleries(others: [Str] = []) -> Museum {
+  Museum { ..Museum.of(gallery_kiosks + others), wait_seconds: 40 }
 }
 
 pub fn Museum.staff(edit self, line: Str) -> Text {
@@ -56,9 +68,8 @@ pub fn Museum.rule_broken_by(self, make_edit: fn(edit State)) -> Text? {
   tx.broken_rule.map(rule => copy Str(rule.text()))
 }
 
-// Queues a release with a waiting period of a minute.
-pub fn Museum.queue(edit self, name: Str, audience: Str = "") -> Text {
-  @staff("RELEASE {name} /{name} {digest} 60 {audience}")
+pub fn Museum.queue(edit self, name: Str, options: Str = "") -> Text {
+  @staff("RELEASE {name} /{name} {digest} {@wait_seconds} {options}")
 }
 
 // The first word of each line of a listing.
@@ -81,21 +92,35 @@ pub fn Museum.apply(edit self, kiosk: Str) -> Text {
   content
 }
 
-// The reports are 15 seconds apart, so five of them pass a trial. Returns the last reply.
+// Time passes, in which just these kiosks go on calling.
+pub fn Museum.wait(edit self, seconds: Int, calling: [Str] = []) {
+  for _ in 0..seconds {
+    @now += 1s
+    for kiosk in calling { _ = @poll(kiosk) }
+  }
+}
+
+// Each report follows the longest silence that's allowed, so five of them pass a trial. Returns the
+// last reply.
 pub fn Museum.report_healthy(edit self, kiosk: Str, content: Str, times: Int) -> Text {
   var reply = ""
   for _ in 0..times {
-    @now += 15s
+    @now += 1s * @wait_seconds / 4
     reply = @call(kiosk, "HEALTHY {content}")
   }
 
   reply
 }
 
-// The kiosk takes its order, and passes the trial.
-pub fn Museum.pass(edit self, kiosk: Str) {
+// The kiosk takes its order, and reports healthy for just the waiting period.
+pub fn Museum.pass(edit self, kiosk: Str, calling: [Str] = []) {
   content = @apply(kiosk)
-  expect @report_healthy(kiosk, content, times: 5) == "OK passed"
+  for _ in 0..@wait_seconds by 5 {
+    expect @call(kiosk, "HEALTHY {content}") == "OK trying"
+    @wait(5, calling)
+  }
+
+  expect @call(kiosk, "HEALTHY {content}") == "OK passed"
 }
 
 // Has each kiosk that the queue is waiting for pass, and returns their names.
@@ -106,7 +131,7 @@ pub fn Museum.pass_wave(edit self) -> Text {
 }
 
 // Queues a release, and takes it through all of its waves.
-pub fn Museum.roll_out(edit self, name: Str, audience: Str = "") {
-  expect @queue(name, audience).starts_with("OK")
+pub fn Museum.roll_out(edit self, name: Str, options: Str = "") {
+  expect @queue(name, options).starts_with("OK")
   while @pass_wave() != "" {}
 }

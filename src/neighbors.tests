@@ -9,12 +9,7 @@ fn atrium() -> Museum {
 
 // `east` and `west` are the second wave of release 1, and their room's spare has gone away.
 fn atrium_without_sign() -> Museum {
-  var museum = Museum.of([
-    "door touch en lobby",
-    "east touch en atrium",
-    "west touch en atrium",
-    "sign wall en atrium",
-  ])
+  var museum = Museum.galleries(["sign wall en atrium"])
   _ = museum.queue("spring", "models=touch")
   expect museum.pass_wave() == "door"
   expect museum.waiting() == "east west"
@@ -49,7 +44,7 @@ test "a kiosk waits for the release while its only neighbor in service is on tri
 }
 
 test "a saved wave that has a whole room in it goes on, a kiosk at a time" {
-  var museum = Museum.of(["door touch en lobby", "east touch en atrium", "west touch en atrium"])
+  var museum = Museum.galleries()
   _ = museum.queue("spring")
   museum.pass("door")
   museum.state.edit_kiosk("west", kiosk => { kiosk.member_of = ReleaseId(1) })
