@@ -3,7 +3,7 @@ import tasks
 import server/scenarios {
   checkpoint, close, move_clock, power_loss, send_sigterm, set_disk_fault, start, wait, write_bytes,
 }
-import ./museum { digest }
+import ./museum { digest, gallery_kiosks }
 
 with scenarios
 
@@ -148,16 +148,25 @@ test "a shutdown doesn't wait for an idle client" {
 
 const install = "OK install 1 /spring {digest} 4"
 
-// Adds kiosks to one room, each signed in on a connection of its name, and queues a release with a
-// waiting period of four seconds. Returns their tokens.
-fn start_rollout(kiosks: [Str], options: Str = "") -> Map<Text, Text> {
+// Each line is a kiosk's name, model, language and room. Each kiosk signs in on a connection of its
+// name. Returns their tokens.
+fn add_kiosks(lines: [Str]) -> Map<Text, Text> {
   var tokens = Map<Text, Text>()
-  for name in kiosks {
-    token = token_from("ADD {name} touch en hall")
+  for line in lines {
+    name = line.cut(' ').0
+    token = token_from("ADD {line}")
     expect send(name, "KIOSK {name} {token}") == "OK"
     tokens[name] = token
   }
 
+  tokens
+}
+
+// Adds kiosks to one room, and queues a release with a waiting period of four seconds. Returns
+// their tokens.
+fn start_rollout(kiosks: [Str], options: Str = "") -> Map<Text, Text> {
+  lines = kiosks.map(name => "{name} touch en hall")
+  tokens = add_kiosks(lines.map(line => line[..]))
   expect send("staff", "RELEASE spring /spring {digest} 4 {options}") == "OK 1"
   tokens
 }
@@ -171,8 +180,10 @@ fn reconnect(tokens: Map<Text, Text>) {
   }
 }
 
-fn restart(tokens: Map<Text, Text>) {
+// Cuts the power, starts the server again, and signs everyone back in.
+fn restart(tokens: Map<Text, Text>, down_for: Duration = 0s) {
   power_loss()
+  wait(down_for)
   start([])
   reconnect(tokens)
 }
@@ -203,10 +214,7 @@ test "the time that the server was down doesn't count toward a trial" {
     tokens = start_rollout(["a", "b"])
     apply("a")
     expect report_healthy("a", times: 5) == "OK trying"
-    power_loss()
-    wait(10s)
-    start([])
-    reconnect(tokens)
+    restart(tokens, down_for: 10s)
     expect report_healthy("a", times: 5) == "OK trying"
     expect report_healthy("a", times: 1) == "OK passed"
     expect send("b", "POLL") == install
@@ -236,9 +244,7 @@ test "every kind of write survives a power failure right after its reply" {
       expect reply.starts_with("OK")
       if request == "TOKEN a" { tokens["a"] = reply.trim_prefix("OK ") }
       before = (send("staff", "KIOSKS"), send("staff", "RELEASES"))
-      power_loss()
-      start([])
-      reconnect(tokens)
+      restart(tokens)
       expect (send("staff", "KIOSKS"), send("staff", "RELEASES")) == before
     }
   })
@@ -273,9 +279,7 @@ test "a kiosk is still held back after a restart" {
       expect send("east", "POLL") == "OK keep factory"
       expect send("staff", "WAITING").lines().map(line => line.cut(' ').0) == ["OK", "east", "west"]
       expect send("staff", "STATUS") == "OK rolling wave=1 release=1 passed=0 waiting=2"
-      power_loss()
-      start([])
-      reconnect(tokens)
+      restart(tokens)
     }
 
     expect send("west", "POLL") == "OK revert factory"
@@ -315,13 +319,7 @@ test "a pause lasts through a restart, and so does its end" {
 
 test "a named kiosk goes first after a restart" {
   with_server(() => {
-    var tokens = Map<Text, Text>()
-    for (name, room) in [("door", "lobby"), ("east", "atrium"), ("west", "atrium")] {
-      token = token_from("ADD {name} touch en {room}")
-      expect send(name, "KIOSK {name} {token}") == "OK"
-      tokens[name] = token
-    }
-
+    tokens = add_kiosks(gallery_kiosks)
     expect send("staff", "PAUSE") == "OK"
     expect send("staff", "RELEASE spring /spring {digest} 40 first=west") == "OK 1"
     expect send("west", "POLL") == "OK keep factory"
@@ -365,10 +363,7 @@ test "a kiosk goes dark while the server is down, and neither signing in nor a r
     tokens = start_rollout(["a", "b"], "watch=60")
     pass("a")
     expect send("staff", "STATUS") == "OK rolling wave=2 release=1 passed=1 waiting=1"
-    power_loss()
-    wait(61s)
-    start([])
-    reconnect(tokens)
+    restart(tokens, down_for: 61s)
     for _ in 0..2 {
       expect send("a", "HEALTHY 2") == "ERR stale"
       expect send("staff", "STATUS") == "OK rolling wave=2 release=1 passed=1 waiting=2 dark=1"
@@ -482,13 +477,7 @@ test "a retired kiosk's connection stops working, even if its name is used again
 
 // West has applied release 1, whose waiting period is 40 seconds. Returns the kiosks' tokens.
 fn start_west_on_trial() -> Map<Text, Text> {
-  var tokens = Map<Text, Text>()
-  for (name, room) in [("door", "lobby"), ("east", "atrium"), ("west", "atrium")] {
-    token = token_from("ADD {name} touch en {room}")
-    expect send(name, "KIOSK {name} {token}") == "OK"
-    tokens[name] = token
-  }
-
+  tokens = add_kiosks(gallery_kiosks)
   expect send("staff", "RELEASE spring /spring {digest} 40 first=west") == "OK 1"
   expect send("west", "POLL") == "OK install 1 /spring {digest} 40"
   expect send("west", "APPLIED 1") == "OK"

@@ -1,10 +1,11 @@
 // These tests save to a real store on a fake disk. A scene's full disk refuses every write, but
 // this one gets back the space that the store has kept in reserve.
 import system { FakeDisk }
-import ./museum { digest }
+import ./museum { digest, gallery_kiosks }
 
 with Fs, Disk, FileInfo, FileControl = FakeDisk.new()
 
+// Sends a line as a kiosk, or as staff if there's no pass. A Rejection is left to the test.
 fn send(pass: KioskPass?, line: Str) -> Text {
   match (pass, protocol.parse(line)) {
     (none, :query(query)) => queries.run(database.state(), query, Clock.now())
@@ -12,27 +13,34 @@ fn send(pass: KioskPass?, line: Str) -> Text {
     (some(kiosk), :call(call)) => run_call(kiosk, call)
     else => panic("{line} isn't for this caller")
   } catch error.Error { status: 507, .. } {
-    "full"
+    "ERR down"
   }
 }
 
-fn add_kiosk(name: Str, profile: Str = "touch en hall") -> KioskPass {
-  KioskPass(name, send(none, "ADD {name} {profile}").trim_prefix("OK "))
+// The line is the kiosk's name, model, language and room.
+fn add_kiosk(line: Str) -> KioskPass {
+  KioskPass(line.cut(' ').0, send(none, "ADD {line}").trim_prefix("OK "))
+}
+
+// Returns the passes of door, east and west.
+fn add_gallery_kiosks() -> (KioskPass, KioskPass, KioskPass) {
+  passes = gallery_kiosks.map(line => add_kiosk(line))
+  (passes[0], passes[1], passes[2])
 }
 
 test "a failure, a withdrawal and a revert are saved when the disk is full" {
   is_failure = each(true, false)
   with saved_state.Store = database.open_in("data") {
-    (tester, spare) = (add_kiosk("a"), add_kiosk("b"))
+    (tester, spare) = (add_kiosk("a touch en hall"), add_kiosk("b touch en hall"))
     for name in ["spring", "summer"] { _ = send(none, "RELEASE {name} /{name} {digest} 60") }
     expect send(tester, "POLL") == "OK install 1 /spring {digest} 60"
 
     Disk.free_bytes = 0
-    expect send(none, "ADD c touch en hall") == "full"
+    expect send(none, "ADD c touch en hall") == "ERR down"
     expect (if is_failure { send(tester, "FAILED 1") } else { send(none, "WITHDRAW 1") }) == "OK"
 
     // A kiosk that has nothing to revert doesn't draw on the reserve by polling.
-    expect send(spare, "POLL") == "full"
+    expect send(spare, "POLL") == "ERR down"
     expect send(tester, "POLL") == "OK revert factory"
     expect send(tester, "APPLIED factory") == "OK"
     expect send(none, "STATUS") == "OK blocked release=2"
@@ -49,9 +57,9 @@ test "a failure, a withdrawal and a revert are saved when the disk is full" {
 
 test "a pause is saved when the disk is full" {
   with saved_state.Store = database.open_in("data") {
-    _ = add_kiosk("a")
+    _ = add_kiosk("a touch en hall")
     Disk.free_bytes = 0
-    expect send(none, "ADD b touch en hall") == "full"
+    expect send(none, "ADD b touch en hall") == "ERR down"
     expect send(none, "PAUSE") == "OK"
   }
 
@@ -73,7 +81,7 @@ test "every kiosk of the largest fleet is told to revert when the disk is full" 
   var fleet = List<KioskPass>(), replies = List<Text>()
   with saved_state.Store = database.open_in("data") {
     for i in 0..5_000 {
-      fleet.push(add_kiosk("kiosk-{i}", "touch-{i % 5} l{i % 7} gallery-{i / 8}"))
+      fleet.push(add_kiosk("kiosk-{i} touch-{i % 5} l{i % 7} gallery-{i / 8}"))
     }
 
     // To save time, only the first gallery is in any wave.
@@ -94,7 +102,7 @@ test "every kiosk of the largest fleet is told to revert when the disk is full" 
       replies.push(send(kiosk, "APPLIED 1"))
     }
 
-    expect Set.of(replies) == Set.of<Text>(["OK", "full"])
+    expect Set.of(replies) == Set.of<Text>(["OK", "ERR down"])
   }
 
   Disk.free_bytes = 1_000_000_000
@@ -116,8 +124,7 @@ test "every kiosk of the largest fleet is told to revert when the disk is full" 
 test "a kiosk is told to revert however often it polls when the disk is full" {
   set_time_limit(120s)
   with saved_state.Store = database.open_in("data") {
-    _ = (add_kiosk("door", "touch en lobby"), add_kiosk("east", "touch en atrium"))
-    west = add_kiosk("west", "touch en atrium")
+    (_, _, west) = add_gallery_kiosks()
     expect send(none, "RELEASE spring /spring {digest} 40 first=west") == "OK 1"
     expect send(west, "POLL") == "OK install 1 /spring {digest} 40"
     Disk.free_bytes = 0
@@ -136,7 +143,7 @@ type Recall =
 
 // Makes a kiosk due a revert, on a disk that has room. Returns it, and what it has to go back to.
 fn recalled_kiosk(recall: Recall) -> (KioskPass, Text) {
-  fleet = [add_kiosk("a"), add_kiosk("b", "wall en loft")]
+  fleet = [add_kiosk("a touch en hall"), add_kiosk("b wall en loft")]
   if recall is :failed_factory {
     expect send(fleet[0], "FAILED factory") == "OK"
     return (fleet[0], "factory")
@@ -161,7 +168,7 @@ fn expect_unsaved_revert(kiosk: KioskPass, content: Str) {
   before = send(none, "KIOSKS")
   for _ in 0..2 {
     expect send(kiosk, "POLL") == "OK revert {content}"
-    expect send(kiosk, "APPLIED {content.cut(' ').0}") == "full"
+    expect send(kiosk, "APPLIED {content.cut(' ').0}") == "ERR down"
   }
 
   expect send(none, "KIOSKS") == before
@@ -173,7 +180,7 @@ test "every kind of recall reaches its kiosk when nothing more can be saved" {
   (kiosk, content) = with saved_state.Store = database.open_in("data") {
     recalled = recalled_kiosk(recall)
     if is_collected { _ = send(recalled.0, "POLL") }
-    noisy = add_kiosk("noisy", "touch en shed")
+    noisy = add_kiosk("noisy touch en shed")
     Disk.free_bytes = 0
     while send(noisy, "FAILED factory") == "OK" {}
     expect_unsaved_revert(recalled.0, recalled.1)
@@ -204,7 +211,7 @@ test "with room on the disk, a revert can't be confirmed before it's collected" 
 // Each kiosk is its own model, so all of them are in release 2's first wave. Release 1 is only for
 // k0, which is returned.
 fn queue_wave_of(size: Int) -> KioskPass {
-  fleet = List.filled_by(size, i => add_kiosk("k{i}", "m{i} en r{i}"))
+  fleet = List.filled_by(size, i => add_kiosk("k{i} m{i} en r{i}"))
   expect send(none, "RELEASE spring /spring {digest} 60 rooms=r0") == "OK 1"
   expect send(none, "RELEASE summer /summer {digest} 60") == "OK 2"
   fleet[0]
@@ -248,8 +255,8 @@ fn room_after_recall(size: Int, way: Str, has_next: Bool) -> Int {
   Disk.free_bytes = 1_000_000_000
   with saved_state.Store = database.open_in(if has_next { "with" } else { "without" }) {
     kiosk = queue_wave_of(size)
-    noisy = add_kiosk("noisy", "m0 en r0")
-    _ = add_kiosk("spare", "m0 en r0")
+    noisy = add_kiosk("noisy m0 en r0")
+    _ = add_kiosk("spare m0 en r0")
     if not has_next { expect send(none, "WITHDRAW 2") == "OK" }
     if way != "withdrawal" { expect send(kiosk, "POLL").starts_with("OK install 1") }
     if way == "failure" { expect send(none, "AWAY k0") == "OK" }
@@ -305,7 +312,7 @@ test "no recall is lost with another caller's try at starting the next release" 
     _ = tasks.map(["RESUME", "RESUME", "WITHDRAW 1", "WITHDRAW 1", "WITHDRAW 1"], line => {
       for _ in 0..4 {
         reply = send(none, line)
-        expect reply == "OK" or (line == "RESUME" and reply == "full")
+        expect reply == "OK" or (line == "RESUME" and reply == "ERR down")
       }
     })
 
