@@ -58,3 +58,23 @@ test "the first wave goes to a kiosk that has called in lately" {
   _ = museum.queue("spring")
   expect museum.waiting() == "b"
 }
+
+test "a withdrawal only names the kiosk that failed if its failure came first" {
+  var museum = Museum.galleries()
+  expect museum.queue("spring", "first=west") == "OK 1"
+  expect museum.poll("west") == "install 1"
+  is_failure_first = each(true, false)
+  if is_failure_first { expect museum.call("west", "FAILED 1") == "OK" }
+  expect museum.staff("WITHDRAW 1") == "OK"
+  if not is_failure_first { expect museum.call("west", "FAILED 1") == "OK" }
+  status = if is_failure_first { "withdrawn failed_on=west" } else { "withdrawn" }
+  expect museum.staff("RELEASES").ends_with(" 40 {status} first=west")
+}
+
+test "a healthy report for factory content does nothing for the kiosk's wave" {
+  var museum = Museum.galleries()
+  expect museum.queue("spring", "first=west") == "OK 1"
+  expect museum.call("west", "HEALTHY factory") == "OK passed"
+  expect museum.staff("STATUS") == "OK rolling wave=1 release=1 passed=0 waiting=1"
+  expect museum.call("door", "POLL") == "OK keep factory"
+}

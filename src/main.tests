@@ -473,6 +473,27 @@ test "a retired kiosk's connection stops working, even if its name is used again
   })
 }
 
+test "retiring the last kiosk that owes a revert starts the next release before the reply" {
+  with_server(() => {
+    _ = add_kiosks(gallery_kiosks)
+    expect send("staff", "RELEASE spring /spring {digest} 40 first=west") == "OK 1"
+    expect send("staff", "RELEASE summer /summer {digest} 40 first=door") == "OK 2"
+    expect send("west", "POLL") == "OK install 1 /spring {digest} 40"
+    expect send("staff", "WITHDRAW 1") == "OK"
+    expect send("staff", "STATUS") == "OK reverting waiting=1"
+    expect send("staff", "RETIRE west\nSTATUS")
+      == "OK\nOK rolling wave=1 release=2 passed=0 waiting=1"
+  })
+}
+
+test "a location keeps its capitals, a digest loses them, and a line may end with CR LF" {
+  with_server(() => {
+    _ = add_kiosks(gallery_kiosks)
+    expect send("staff", "RELEASE spring /Spring.zip {"AB".repeat(32)} 40 first=west\r") == "OK 1"
+    expect send("west", "POLL") == "OK install 1 /Spring.zip {"ab".repeat(32)} 40"
+  })
+}
+
 // ## Setting the clock
 
 // West has applied release 1, whose waiting period is 40 seconds. Returns the kiosks' tokens.

@@ -67,11 +67,28 @@ test "a pause is saved when the disk is full" {
   with saved_state.Store = database.open_in("data") { expect database.state().is_paused }
 }
 
-// The kiosks collect a release whose waiting period is ten minutes, and pass it.
-fn pass_trial(kiosks: [KioskPass], id: Int) {
+test "a pause stands if the disk has no room for RESUME" {
+  with saved_state.Store = database.open_in("data") {
+    (door, _, _) = add_gallery_kiosks()
+    expect send(none, "PAUSE") == "OK"
+    expect send(none, "RELEASE spring /spring {digest} 40 first=west") == "OK 1"
+
+    Disk.free_bytes = 0
+    expect send(door, "POLL") == "ERR down"
+    expect send(none, "RESUME") == "ERR down"
+    expect send(none, "STATUS") == "OK queued release=1 paused"
+
+    Disk.free_bytes = 1_000_000_000
+    expect send(none, "RESUME") == "OK"
+    expect send(none, "STATUS") == "OK rolling wave=1 release=1 passed=0 waiting=1"
+  }
+}
+
+// The kiosks collect a release, and pass it. The usual gap suits a waiting period of ten minutes.
+fn pass_trial(kiosks: [KioskPass], id: Int, gap: Duration = 130s) {
   for line in ["POLL", "APPLIED {id}"] + List.filled(6, "HEALTHY {id}") {
     for kiosk in kiosks { expect send(kiosk, line).starts_with("OK") }
-    _ = tasks.sleep(130s)
+    _ = tasks.sleep(gap)
   }
 }
 
@@ -196,6 +213,26 @@ test "every kind of recall reaches its kiosk when nothing more can be saved" {
     expect send(kiosk, "POLL") == "OK revert {content}"
     expect send(kiosk, "APPLIED {content.cut(' ').0}") == "OK"
     expect send(kiosk, "POLL") == "OK keep {content}"
+  }
+}
+
+test "a revert that DESCRIBE could call off isn't given until it's saved" {
+  with saved_state.Store = database.open_in("data") {
+    (door, east, west) = add_gallery_kiosks()
+    expect send(none, "RELEASE spring /spring {digest} 40 first=west") == "OK 1"
+    pass_trial([west], 1, gap: 9s)
+    pass_trial([door, east], 1, gap: 9s)
+    expect send(none, "STATUS") == "OK idle"
+    expect send(none, "DESCRIBE door touch fr lobby") == "OK"
+
+    Disk.free_bytes = 0
+    while send(east, "FAILED 1") != "ERR down" {}
+    expect send(east, "POLL") == "OK revert factory"
+    expect send(door, "POLL") == "ERR down"
+
+    Disk.free_bytes = 1_000_000_000
+    expect send(none, "DESCRIBE door touch en lobby") == "OK"
+    expect send(door, "POLL") == "OK keep 1 /spring {digest} 40"
   }
 }
 
