@@ -101,6 +101,13 @@ class Client:
         assert reply.startswith("OK"), f"{request} gave {reply}"
         return reply.removeprefix("OK").strip()
 
+    # Sends all the requests before it reads a reply, which is much faster for a long list.
+    def expect_all_ok(self, requests):
+        self.connection.sendall("".join(f"{request}\n" for request in requests).encode())
+        for request in requests:
+            reply = self.replies.readline()
+            assert reply.startswith("OK"), f"{request} gave {reply}"
+
     # Returns the kiosk's token.
     def add(self, name, description):
         return self.expect_ok(f"ADD {name} {description}")
