@@ -141,11 +141,11 @@ The rest is only tested:
 - Parsing and the wording of replies, and that no reply to a caller who has signed in depends on another's token.
 - That a safe first wave is found when there is one, that it only adds to the named kiosks for what they leave untried, that a later wave is as large as it may be, who WAITING lists and STATUS counts, and that the queue keeps moving: the request that ends a hold moves it on, and a release that has started becomes live if there's no pause and every kiosk in service behaves and isn't dark. Random histories are compared with a separate record of the rules, and test/largest_fleet.py takes 5,000 kiosks through a rollout on the built server. test/longest_history.py times their POLLs with 100,000 releases. slow/dark_fleet.py, which is run by hand, has them all go dark.
 - That confirmed writes survive crashes and power failures, and that a trial goes on through a restart.
-- That WITHDRAW, PAUSE, FAILED and reverts are saved when room is short, whatever is queued next. src/talk.tests fills a fake disk, test/short_of_room.py fills the built server's memory, and test/many_connections.py takes all of its connections and leaves them idle. They can't be if the disk refuses every write, if its reserve is used up, or if every connection is busy. Kiosks have no quota, so one faulty kiosk can cause either of the last two.
+- That WITHDRAW, PAUSE, FAILED and reverts are saved when room is short, whatever is queued next. src/saving.tests fills a fake disk, test/short_of_room.py fills the built server's memory, and test/many_connections.py takes all of its connections and leaves them idle. They can't be if the disk refuses every write, if its reserve is used up, or if every connection is busy. Kiosks have no quota, so one faulty kiosk can cause either of the last two.
 - That POLL falls back on an unsaved revert when the disk can take nothing more.
 
 ## The code, in src/
-- **main**, **talk**, **sessions**, **tokens** and **protocol** take connections, sign callers in and parse their lines. **turns** keeps a recall from being saved along with a change that may not fit.
+- **main**, **talk**, **sessions**, **tokens** and **protocol** take connections, sign callers in and parse their lines. **saving** decides how each request is saved, and **turns** keeps a recall from being saved along with a change that may not fit.
 - **commands**, **fleet** and **queries** serve staff. **calls** serves kiosks, and **orders** decides what each should run, finding releases by their **tags**. **neighbors** says when one has to wait for its room's sake, and **holds** when the whole queue has to.
 - **rollout** moves the queue along, with waves from **first_wave**, **wave_search** and **later_waves**.
 - **state** holds the saved **kiosks** and **releases**, and **safety** and **saved_waves** have the rules for every change. **trial** judges healthy reports.

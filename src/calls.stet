@@ -15,7 +15,7 @@ data Outcome {
   frees_queue: Bool = false,  // The queue may have been waiting for this call.
 }
 
-// Returns the reply. Trials go by `clocks`, and all else by `now`. Without `may_advance`, it opens
+// Returns the reply. Trials go by `clocks`, and all else by `now`. Without `moves_queue`, it opens
 // no wave.
 pub fn run(
   edit state: State,
@@ -23,7 +23,7 @@ pub fn run(
   call: Call,
   now: Moment,
   clocks: Reading,
-  may_advance: Bool = true,
+  moves_queue: Bool = true,
 ) -> Text {
   // A kiosk only speaks for itself, and can't change what staff have said about it.
   claim if succeeds {
@@ -90,7 +90,7 @@ pub fn run(
 
   outcome = record(edit state, name, call, now, clocks)
   frees_queue = outcome.frees_queue or holds.may_free_queue(state, state.kiosk(name))
-  if may_advance and frees_queue { rollout.advance(edit state, now) }
+  if moves_queue and frees_queue { rollout.advance(edit state, now) }
   outcome.reply
 }
 
@@ -162,14 +162,6 @@ fn collect(edit state: State, name: Name, now: Moment) -> Order {
 
 pub fn reply_to_poll(state: State, order: Order) -> Text {
   "OK {order.action.name} {describe(state, order.content)}"
-}
-
-// Whether the call confirms a revert that the kiosk isn't on record as having collected.
-pub fn confirms_uncollected_revert(state: State, kiosk: Kiosk, call: Call) -> Bool {
-  call is :report(:applied, content)
-    and not (kiosk.stage is :reverting and kiosk.content == content)
-    and orders.standing_revert(state, kiosk) is some(order)
-    and order.content == content
 }
 
 fn describe(state: State, content: ReleaseId?) -> Text {

@@ -10,8 +10,8 @@ import ./releases { Release }
 import ./rollout
 import ./state { max_releases, State }
 
-// Returns the reply. Without `may_advance`, it opens no wave.
-pub fn run(edit state: State, command: Command, now: Moment, may_advance: Bool = true) -> Text {
+// Returns the reply. Without `moves_queue`, it opens no wave.
+pub fn run(edit state: State, command: Command, now: Moment, moves_queue: Bool = true) -> Text {
   // Staff can't start, lengthen or pass a trial, or confirm a revert.
   claim if succeeds {
     every kiosk: Name { effects.leaves_progress(old state, state, kiosk) }
@@ -62,7 +62,7 @@ pub fn run(edit state: State, command: Command, now: Moment, may_advance: Bool =
     }
   }
 
-  if may_advance { rollout.advance(edit state, now) }
+  if moves_queue { rollout.advance(edit state, now) }
   reply
 }
 

@@ -9,7 +9,7 @@ import ./state { State }
 import ./trial { Reading, Report }
 
 pub type Write = staff(Command) | kiosk(Name, Call) | restart
-pub data Event { write: Write, at: Moment, clocks: Reading, may_advance: Bool }
+pub data Event { write: Write, at: Moment, clocks: Reading, moves_queue: Bool }
 
 // A kiosk's healthy reports for one release, and whether the server has restarted since the last.
 data Heard { reports: List<Report> = [], has_restarted: Bool = false }
@@ -54,7 +54,7 @@ pub fn only_reports_pass(
   )
 }
 
-// Makes one write as talk.stet does. `heard` goes by the accepted requests alone, and not by the
+// Makes one write as saving.stet does. `heard` goes by the accepted requests alone, and not by the
 // State.
 fn follow(edit state: State, edit heard: Heard, event: Event, name: Name, id: ReleaseId) {
   proved require has_streak_of(state, name, id, heard)
@@ -69,9 +69,9 @@ fn follow(edit state: State, edit heard: Heard, event: Event, name: Name, id: Re
 
   var draft = copy state
   match event.write {
-    :staff(command) => _ = commands.run(edit draft, command, event.at, event.may_advance)
+    :staff(command) => _ = commands.run(edit draft, command, event.at, event.moves_queue)
     :kiosk(caller, call) =>
-      _ = calls.run(edit draft, caller, call, event.at, event.clocks, event.may_advance)
+      _ = calls.run(edit draft, caller, call, event.at, event.clocks, event.moves_queue)
     :restart => {
       draft.last_healthy.clear()
       rollout.advance(edit draft, event.at)

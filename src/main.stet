@@ -12,18 +12,19 @@ import ./calls
 import ./commands
 import ./evidence
 import ./queries
+import ./saving
 import ./state { database }
 import ./talk
 
-// There's no way around the checks that talk.stet claims to make.
+// There's no way around the checks that talk.stet and saving.stet claim to make.
 claim never uses commands.run except [talk.handle_connection]
 claim never uses queries.run except [talk.handle_connection]
-claim never uses calls.run except [talk.save_call]
+claim never uses calls.run except [saving.save_call]
 
 claim never uses saved_state.Database.change except [
-  talk.save_command,
-  talk.save_call,
-  talk.resume_queue,
+  saving.save_command,
+  saving.save_call,
+  saving.resume_queue,
 ]
 
 data Options is cli.Cli {
@@ -32,7 +33,7 @@ data Options is cli.Cli {
 }
 
 fn serve(address: net.Address, staff_tokens: config.Tokens) {
-  talk.resume_queue()
+  saving.resume_queue()
   has_listened = listener.serve(
     address.host,
     address.port,

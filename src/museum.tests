@@ -1,4 +1,4 @@
-// A museum for tests to send commands to. It handles them as talk.stet does, but with no network or
+// A museum for tests to send requests to. It runs them as the server does, but with no network or
 // disk, and it fails the test if a change breaks one of the State's rules.
 import server/saved_state
 import ./calls

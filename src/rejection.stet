@@ -16,3 +16,5 @@ pub table Rejection | closes_connection: Bool {
   stale             | false  // The kiosk should be running something else, so it has to poll.
   unapplied         | false  // The kiosk hasn't confirmed that it applied this content.
 }
+
+pub fn Rejection.reply(self) -> Text { "ERR {@name}" }

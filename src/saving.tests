@@ -2,15 +2,16 @@
 // this one gets back the space that the store has kept in reserve.
 import system { FakeDisk }
 import ./museum { digest, gallery_kiosks }
+import ./queries
 
 with Fs, Disk, FileInfo, FileControl = FakeDisk.new()
 
-// Sends a line as a kiosk, or as staff if there's no pass. A Rejection is left to the test.
+// Sends a line as a kiosk, or as staff if there's no pass.
 fn send(pass: KioskPass?, line: Str) -> Text {
   match (pass, protocol.parse(line)) {
     (none, :query(query)) => queries.run(database.state(), query, Clock.now())
-    (none, :command(command)) => run_command(command)
-    (some(kiosk), :call(call)) => run_call(kiosk, call)
+    (none, :command(command)) => save(:command(command))
+    (some(kiosk), :call(call)) => save(:call(kiosk, call))
     else => panic("{line} isn't for this caller")
   } catch error.Error { status: 507, .. } {
     "ERR down"
@@ -240,7 +241,7 @@ test "with room on the disk, a revert can't be confirmed before it's collected" 
   with saved_state.Store = database.open_in("data") {
     (kiosk, content) = recalled_kiosk(each(Recall.all))
     before = send(none, "KIOSKS")
-    expect send(kiosk, "APPLIED {content.cut(' ').0}") fails Rejection.stale
+    expect send(kiosk, "APPLIED {content.cut(' ').0}") == "ERR stale"
     expect send(none, "KIOSKS") == before
   }
 }
