@@ -15,14 +15,14 @@ data Outcome {
   frees_queue: Bool = false,  // The queue may have been waiting for this call.
 }
 
-// Returns the reply. Trials go by `clocks`, and all else by `now`. Without `moves_queue`, it opens
+// Returns the reply. Trials go by `reading`, and all else by `now`. Without `moves_queue`, it opens
 // no wave.
 pub fn run(
   edit state: State,
   name: Name,
   call: Call,
   now: Moment,
-  clocks: Reading,
+  reading: Reading,
   moves_queue: Bool = true,
 ) -> Text {
   // A kiosk only speaks for itself, and can't change what staff have said about it.
@@ -69,7 +69,7 @@ pub fn run(
   claim if succeeds { effects.moves_stage(old state, state, name, call) }
   claim if succeeds {
     every id: ReleaseId {
-      effects.moves_trial(old state, state, name, call, clocks, id)
+      effects.moves_trial(old state, state, name, call, reading, id)
     }
   }
 
@@ -88,19 +88,19 @@ pub fn run(
     }
   }
 
-  outcome = record(edit state, name, call, now, clocks)
+  outcome = record(edit state, name, call, now, reading)
   frees_queue = outcome.frees_queue or holds.may_free_queue(state, state.kiosk(name))
   if moves_queue and frees_queue { rollout.advance(edit state, now) }
   outcome.reply
 }
 
-fn record(edit state: State, name: Name, call: Call, now: Moment, clocks: Reading) -> Outcome {
+fn record(edit state: State, name: Name, call: Call, now: Moment, reading: Reading) -> Outcome {
   claim if succeeds { effects.sends_nothing_held(old state, state, name, now) }
   claim if succeeds { effects.spares_last_screen(old state, state, name) }
   claim if succeeds { effects.moves_stage(old state, state, name, call) }
   claim if succeeds {
     every id: ReleaseId {
-      effects.moves_trial(old state, state, name, call, clocks, id)
+      effects.moves_trial(old state, state, name, call, reading, id)
     }
   }
 
@@ -119,7 +119,7 @@ fn record(edit state: State, name: Name, call: Call, now: Moment, clocks: Readin
       if content != state.kiosk(name).content { fail Rejection.stale }
       match report {
         :applied => confirm(edit state, name)
-        :healthy => count_healthy(edit state, name, clocks)
+        :healthy => count_healthy(edit state, name, reading)
         :failed => count_failure(edit state, name)
       }
     }
@@ -180,15 +180,15 @@ fn confirm(edit state: State, name: Name) -> Outcome {
   Outcome { reply: "OK", frees_queue: was_reverting }
 }
 
-fn count_healthy(edit state: State, name: Name, now: Reading) -> Outcome {
+fn count_healthy(edit state: State, name: Name, reading: Reading) -> Outcome {
   var kiosk = state.kiosk(name)
   if state.has_bad_content(kiosk) { fail Rejection.stale }
   if kiosk.stage is :installing | :reverting { fail Rejection.unapplied }
   id = kiosk.content else return Outcome { reply: "OK passed" }
   if kiosk.has_passed(id) { return Outcome { reply: "OK passed" } }
 
-  has_passed = kiosk.extend_trial(state.last_healthy.get(name), now, state.release(id).wait)
-  state.last_healthy.put(name, now)
+  has_passed = kiosk.extend_trial(state.last_healthy.get(name), reading, state.release(id).wait)
+  state.last_healthy.put(name, reading)
   if has_passed { kiosk.record_pass(id, state.worth_remembering(kiosk)) }
   state.kiosks.put(name, kiosk)
   if not has_passed { return Outcome { reply: "OK trying" } }

@@ -57,18 +57,18 @@ pub spec fn moves_trial(
   after: State,
   name: Name,
   call: Call,
-  now: Reading,
+  reading: Reading,
   id: ReleaseId,
 ) -> Bool {
   was = before.kiosks.row(name) else return false
   kiosk = after.kiosks.row(name) else return false
   if call == :report(:healthy, id) and was.is_on_trial(id) {
     release = before.releases.row(id) else return false
-    streak = trial.extend(was.streak(), before.last_healthy.row(name), now, release.wait)
+    streak = trial.extend(was.streak(), before.last_healthy.row(name), reading, release.wait)
     if streak.has_passed(release.wait) { return kiosk.good.has(id) }
     return kiosk.is_on_trial(id)
       and kiosk.streak() == streak
-      and after.last_healthy.row(name) == now
+      and after.last_healthy.row(name) == reading
   }
 
   if kiosk.good.has(id) and not was.good.has(id) { return false }

@@ -9,7 +9,7 @@ import ./state { State }
 import ./trial { Reading, Report }
 
 pub type Write = staff(Command) | kiosk(Name, Call) | restart
-pub data Event { write: Write, at: Moment, clocks: Reading, moves_queue: Bool }
+pub data Event { write: Write, now: Moment, reading: Reading, moves_queue: Bool }
 
 // A kiosk's healthy reports for one release, and whether the server has restarted since the last.
 data Heard { reports: List<Report> = [], has_restarted: Bool = false }
@@ -63,18 +63,18 @@ fn follow(edit state: State, edit heard: Heard, event: Event, name: Name, id: Re
     event.write == :kiosk(name, :report(:healthy, id))
       and state.releases.row(id) is some(release)
       and trial.streak_after(heard.reports, release.wait) is some(streak)
-      and streak.latest == event.clocks.wall
+      and streak.latest == event.reading.wall
       and streak.has_passed(release.wait)
   }
 
   var draft = copy state
   match event.write {
-    :staff(command) => _ = commands.run(edit draft, command, event.at, event.moves_queue)
+    :staff(command) => _ = commands.run(edit draft, command, event.now, event.moves_queue)
     :kiosk(caller, call) =>
-      _ = calls.run(edit draft, caller, call, event.at, event.clocks, event.moves_queue)
+      _ = calls.run(edit draft, caller, call, event.now, event.reading, event.moves_queue)
     :restart => {
       draft.last_healthy.clear()
-      rollout.advance(edit draft, event.at)
+      rollout.advance(edit draft, event.now)
     }
   } catch _ {
     return
@@ -84,7 +84,7 @@ fn follow(edit state: State, edit heard: Heard, event: Event, name: Name, id: Re
   if event.write is :restart { heard.has_restarted = true }
   if event.write == :kiosk(name, :report(:applied, id)) { heard.reports.clear() }
   if event.write == :kiosk(name, :report(:healthy, id)) {
-    heard.reports.push(Report { at: event.clocks, follows_restart: heard.has_restarted })
+    heard.reports.push(Report { reading: event.reading, follows_restart: heard.has_restarted })
     heard.has_restarted = false
   }
 }
@@ -99,7 +99,8 @@ spec fn has_streak_of(state: State, name: Name, id: ReleaseId, heard: Heard) -> 
     state.releases.row(id) is some(release)
       and kiosk.streak() == trial.streak_after(heard.reports, release.wait)
       and (if heard.reports.last() is some(report) {
-        state.last_healthy.row(name) == if heard.has_restarted { none } else { some(report.at) }
+        state.last_healthy.row(name)
+          == if heard.has_restarted { none } else { some(report.reading) }
       })
   }
 }

@@ -50,9 +50,18 @@ pub spec fn Kiosk.streak(self) -> Streak? {
 }
 
 // Counts a healthy report, and returns whether it completes the trial of the kiosk's content.
-pub fn Kiosk.extend_trial(edit self, previous: Reading?, now: Reading, wait: WaitSeconds) -> Bool {
-  streak =
-    trial.extend(if @stage is :trying(earlier) { earlier } else { none }, previous, now, wait)
+pub fn Kiosk.extend_trial(
+  edit self,
+  last_reading: Reading?,
+  reading: Reading,
+  wait: WaitSeconds,
+) -> Bool {
+  streak = trial.extend(
+    if @stage is :trying(earlier) { earlier } else { none },
+    last_reading,
+    reading,
+    wait,
+  )
   @stage = :trying(streak)
   streak.has_passed(wait)
 }

@@ -11,9 +11,9 @@ pub fn keeps_withdrawals(before: State, after: State) -> Bool {
 
 // An order is proved to suit the saved release, so that has to stay what staff queued.
 pub fn keeps_releases(before: State, after: State) -> Bool {
-  after.releases.all_changes(before.releases, (_, was, now) => {
-    earlier = was else return true
-    release = now else return false
+  after.releases.all_changes(before.releases, (_, old_row, new_row) => {
+    earlier = old_row else return true
+    release = new_row else return false
     release.location == earlier.location
       and release.digest == earlier.digest
       and release.wait == earlier.wait
@@ -32,66 +32,66 @@ fn is_within(inner: Selection, outer: Selection) -> Bool {
 
 // The check of a first wave only looks at the head of the queue.
 pub fn rolls_in_turn(before: State, after: State) -> Bool {
-  after.releases.all_changes(before.releases, (id, was, now) => match now?.status {
-    some(:queued) => was?.status is none | some(:queued)
-    some(:rolling(_)) => after.head_of_queue() == id and was?.status is not some(:live)
+  after.releases.all_changes(before.releases, (id, old_row, new_row) => match new_row?.status {
+    some(:queued) => old_row?.status is none | some(:queued)
+    some(:rolling(_)) => after.head_of_queue() == id and old_row?.status is not some(:live)
     else => true
   })
 }
 
 pub fn gives_what_it_may(before: State, after: State) -> Bool {
-  after.kiosks.all_changes(before.kiosks, (_, was, now) => {
-    kiosk = now else return true
+  after.kiosks.all_changes(before.kiosks, (_, old_row, new_row) => {
+    kiosk = new_row else return true
     id = kiosk.content else return true
-    was?.content == id or after.may_run(kiosk, id)
+    old_row?.content == id or after.may_run(kiosk, id)
   })
 }
 
 pub fn halts_on_failure(before: State, after: State) -> Bool {
-  after.kiosks.all_changes(before.kiosks, (_, _, now) => {
-    kiosk = now else return true
+  after.kiosks.all_changes(before.kiosks, (_, _, new_row) => {
+    kiosk = new_row else return true
     id = kiosk.content else return true
     kiosk.stage is not :failed or after.release(id).status is not :rolling(_)
   })
 }
 
 pub fn extends_streaks(before: State, after: State) -> Bool {
-  after.kiosks.all_changes(before.kiosks, (name, was, now) => {
-    kiosk = now else return true
+  after.kiosks.all_changes(before.kiosks, (name, old_row, new_row) => {
+    kiosk = new_row else return true
     :trying(streak) = kiosk.stage else return true
-    earlier = was else return false
+    earlier = old_row else return false
     if earlier.content != kiosk.content { return false }
     if earlier.stage == kiosk.stage { return true }
     id = kiosk.content else return false
     wait = after.release(id).wait
-    previous = before.last_healthy.get(name)
-    time = after.last_healthy.get(name) else return false
+    last_reading = before.last_healthy.get(name)
+    reading = after.last_healthy.get(name) else return false
     match earlier.stage {
-      :running => streak == trial.extend(none, previous, time, wait)
-      :trying(shorter) => streak == trial.extend(shorter, previous, time, wait)
+      :running => streak == trial.extend(none, last_reading, reading, wait)
+      :trying(shorter) => streak == trial.extend(shorter, last_reading, reading, wait)
       :installing | :reverting | :failed => false
     }
   })
 }
 
 pub fn earns_each_pass(before: State, after: State) -> Bool {
-  after.kiosks.all_changes(before.kiosks, (name, was, now) => {
-    kiosk = now else return true
-    earlier = was else return kiosk.good.is_empty()
+  after.kiosks.all_changes(before.kiosks, (name, old_row, new_row) => {
+    kiosk = new_row else return true
+    earlier = old_row else return kiosk.good.is_empty()
     kiosk.good.all(id => {
       if earlier.has_passed(id) { return true }
       :trying(streak) = earlier.stage else return false
       wait = after.release(id).wait
-      previous = before.last_healthy.get(name)
-      time = after.last_healthy.get(name) else return false
-      earlier.content == id and trial.extend(streak, previous, time, wait).has_passed(wait)
+      last_reading = before.last_healthy.get(name)
+      reading = after.last_healthy.get(name) else return false
+      earlier.content == id and trial.extend(streak, last_reading, reading, wait).has_passed(wait)
     })
   })
 }
 
 pub fn waits_for_waves(before: State, after: State) -> Bool {
-  after.releases.all_changes(before.releases, (id, was, now) => {
-    match (was?.status, now?.status) {
+  after.releases.all_changes(before.releases, (id, old_row, new_row) => {
+    match (old_row?.status, new_row?.status) {
       (some(:rolling(wave)), some(:rolling(next))) =>
         next == wave or (next == wave + 1 and has_waited(before, after, id))
       (some(:rolling(_)), some(:live)) => has_waited(before, after, id)
@@ -113,9 +113,10 @@ fn has_waited(before: State, after: State, id: ReleaseId) -> Bool {
 }
 
 pub fn tries_everything(before: State, after: State) -> Bool {
-  after.releases.all_changes(before.releases, (id, was, now) => {
-    release = was else return true
-    leaves_first_wave = release.status is :rolling(1) and now?.status is some(:rolling(2) | :live)
+  after.releases.all_changes(before.releases, (id, old_row, new_row) => {
+    release = old_row else return true
+    leaves_first_wave =
+      release.status is :rolling(1) and new_row?.status is some(:rolling(2) | :live)
     not leaves_first_wave or covers_audience(after, release.audience, kiosk => kiosk.has_passed(id))
   })
 }

@@ -8,18 +8,23 @@ import ./state { State }
 
 // Most changes are kiosks' calls, which don't need the fleet to be read.
 pub fn keeps_first_wave_safe(before: State, after: State) -> Bool {
-  opens_none =
-    after.releases.all_changes(before.releases, (_, _, now) => now?.status is not some(:rolling(1)))
-  moves_none = after.kiosks.all_changes(before.kiosks, (_, was, now) => has_same_place(was, now))
+  opens_none = after.releases.all_changes(
+    before.releases,
+    (_, _, new_row) => new_row?.status is not some(:rolling(1)),
+  )
+  moves_none = after.kiosks.all_changes(
+    before.kiosks,
+    (_, old_row, new_row) => has_same_place(old_row, new_row),
+  )
   if opens_none and moves_none { return true }
 
   id = after.rolling() else return true
   after.release(id).status is not :rolling(1) or (is_sparing(after, id) and is_covering(after, id))
 }
 
-fn has_same_place(was: Kiosk?, now: Kiosk?) -> Bool {
-  was is some(earlier)
-    and now is some(kiosk)
+fn has_same_place(old_row: Kiosk?, new_row: Kiosk?) -> Bool {
+  old_row is some(earlier)
+    and new_row is some(kiosk)
     and kiosk.profile == earlier.profile
     and kiosk.is_away == earlier.is_away
     and kiosk.member_of == earlier.member_of
@@ -64,8 +69,10 @@ fn is_covering(state: State, id: ReleaseId) -> Bool {
 
 // A wave that's already open may lose its spares, so this only looks at one that's opening.
 pub fn opens_no_whole_room(before: State, after: State) -> Bool {
-  after.releases.all_changes(before.releases, (id, was, now) => {
-    now?.status is not some(:rolling(_)) or now?.status == was?.status or leaves_spares(after, id)
+  after.releases.all_changes(before.releases, (id, old_row, new_row) => {
+    new_row?.status is not some(:rolling(_))
+      or new_row?.status == old_row?.status
+      or leaves_spares(after, id)
   })
 }
 
@@ -114,20 +121,20 @@ fn leaves_spares(state: State, id: ReleaseId) -> Bool {
 
 // A member that left, or changed its room, could be taken for a spare while it runs the release.
 pub fn keeps_members(before: State, after: State) -> Bool {
-  after.kiosks.all_changes(before.kiosks, (_, was, now) => {
-    member = was else return true
+  after.kiosks.all_changes(before.kiosks, (_, old_row, new_row) => {
+    member = old_row else return true
     id = member.member_of else return true
-    (now is some(kiosk) and kiosk.member_of == id and kiosk.profile == member.profile)
+    (new_row is some(kiosk) and kiosk.member_of == id and kiosk.profile == member.profile)
       or status(after, id) is not some(:rolling(_))
   })
 }
 
 // Only a first wave gains kiosks after it has opened.
 pub fn admits_members(before: State, after: State) -> Bool {
-  after.kiosks.all_changes(before.kiosks, (_, was, now) => {
-    kiosk = now else return true
+  after.kiosks.all_changes(before.kiosks, (_, old_row, new_row) => {
+    kiosk = new_row else return true
     id = kiosk.member_of else return true
-    if was?.member_of == id { return true }
+    if old_row?.member_of == id { return true }
     some(:rolling(wave)) = status(after, id) else return false
     (wave == 1 or status(before, id) != status(after, id))
       and not kiosk.is_away

@@ -110,8 +110,8 @@ fn save_call(pass: KioskPass, call: Call, mode: Mode) -> Text {
     }
 
     // A trial goes by the server's own clocks, as they are when the change gets its turn.
-    claim before calls.run(_, _, _, _, clocks, _) {
-      last trial.read_clocks returned reading and reading == clocks
+    claim before calls.run(_, _, _, _, reading, _) {
+      last trial.read_clocks returned latest and latest == reading
     }
 
     claim if saved_state.Tx.allow_when_full called { rollout.advance never called }

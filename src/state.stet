@@ -58,8 +58,8 @@ pub const database = saved_state.Database<State>.new()
 
 pub State is saved_state.Stored {
   fn add_to_change(before: State, edit after: State, edit tx: saved_state.Tx) {
-    _ = after.releases.all_changes(before.releases, (id, _, now) => {
-      if now is some(release) {
+    _ = after.releases.all_changes(before.releases, (id, _, new_row) => {
+      if new_row is some(release) {
         tx.log_after_commit("release {id} is {release.status.describe()}")
       }
 

@@ -3,7 +3,8 @@
 import ./names { WaitSeconds }
 
 // What the server's two clocks say. Nobody can set the steady one, but its readings can't be
-// compared across a restart.
+// compared across a restart. Only trials go by a Reading. All else goes by the Moment that the
+// request got its turn, which is always called `now`.
 pub data Reading { wall: Moment, steady: MonotonicTime }
 
 // A change's `tx.now` wouldn't do here, since it stands still for a while if the clock is set back.
@@ -20,29 +21,39 @@ fn is_short(gap: Duration, wait: WaitSeconds) -> Bool {
   0s <= gap <= Duration.from_ms(250 * wait)
 }
 
-// Counts a healthy report. `previous` is when the last one came, unless the server has restarted
-// since. The streak starts again if either clock shows a silence, as the steady one may stop while
-// the machine sleeps.
-pub fn extend(streak: Streak?, previous: Reading?, now: Reading, wait: WaitSeconds) -> Streak {
-  claim result.latest == now.wall
+// Counts a healthy report that came at `reading`. The one before came at `last_reading`, which is
+// none if the server has restarted since. The streak starts again if either clock shows a silence,
+// as the steady one may stop while the machine sleeps.
+pub fn extend(
+  streak: Streak?,
+  last_reading: Reading?,
+  reading: Reading,
+  wait: WaitSeconds,
+) -> Streak {
+  claim result.latest == reading.wall
   claim result.began
     == if streak is some(earlier)
-        and is_short(now.wall - earlier.latest, wait)
-        and is_short(time_since(earlier, previous, now), wait) {
-          earlier.began + (now.wall - earlier.latest - time_since(earlier, previous, now))
+        and is_short(reading.wall - earlier.latest, wait)
+        and is_short(time_since(earlier, last_reading, reading), wait) {
+          earlier.began
+            + (reading.wall - earlier.latest - time_since(earlier, last_reading, reading))
         } else {
-          now.wall
+          reading.wall
         }
 
-  fresh = Streak { began: now.wall, latest: now.wall }
+  fresh = Streak { began: reading.wall, latest: reading.wall }
   earlier = streak else return fresh
-  (shown, elapsed) = (now.wall - earlier.latest, time_since(earlier, previous, now))
+  (shown, elapsed) = (reading.wall - earlier.latest, time_since(earlier, last_reading, reading))
   if not is_short(shown, wait) or not is_short(elapsed, wait) { return fresh }
-  Streak { began: earlier.began + (shown - elapsed), latest: now.wall }
+  Streak { began: earlier.began + (shown - elapsed), latest: reading.wall }
 }
 
-fn time_since(streak: Streak, previous: Reading?, now: Reading) -> Duration {
-  if previous is some(then) { now.steady - then.steady } else { now.wall - streak.latest }
+fn time_since(streak: Streak, last_reading: Reading?, reading: Reading) -> Duration {
+  if last_reading is some(last) {
+    reading.steady - last.steady
+  } else {
+    reading.wall - streak.latest
+  }
 }
 
 pub fn Streak.has_passed(self, wait: WaitSeconds) -> Bool {
@@ -50,7 +61,7 @@ pub fn Streak.has_passed(self, wait: WaitSeconds) -> Bool {
 }
 
 // A healthy report, for proofs. `follows_restart` says that the one before was in an earlier run.
-pub data Report { at: Reading, follows_restart: Bool }
+pub data Report { reading: Reading, follows_restart: Bool }
 
 // Whenever the reports came, and whatever the wall clock said: if they pass a trial, then at every
 // moment of the waiting period, one of them was no more than a quarter of that period away.
@@ -77,11 +88,11 @@ pub proof fn no_early_pass(reports: [Report], wait: WaitSeconds) {
 // except across a restart, where only the wall clock can say.
 pub spec fn time_of_last(reports: [Report]) -> Int {
   if reports.size < 2 { return 0 }
-  (before, last) = (reports[reports.size - 2].at, reports[reports.size - 1])
+  (before, last) = (reports[reports.size - 2].reading, reports[reports.size - 1])
   gap = if last.follows_restart {
-    last.at.wall - before.wall
+    last.reading.wall - before.wall
   } else {
-    last.at.steady - before.steady
+    last.reading.steady - before.steady
   }
 
   time_of_last(reports[..reports.size - 1]) + max(gap.micros(), 0)
@@ -90,8 +101,8 @@ pub spec fn time_of_last(reports: [Report]) -> Int {
 pub spec fn streak_after(reports: [Report], wait: WaitSeconds) -> Streak? {
   last = reports.last() else return none
   earlier = reports[..reports.size - 1]
-  previous = if last.follows_restart { none } else { earlier.last()?.at }
-  extend(streak_after(earlier, wait), previous, last.at, wait)
+  last_reading = if last.follows_restart { none } else { earlier.last()?.reading }
+  extend(streak_after(earlier, wait), last_reading, last.reading, wait)
 }
 
 // One of the reports came at `moment`, or within a quarter of the waiting period after it.
@@ -104,7 +115,7 @@ pub spec fn is_heard_soon_after(reports: [Report], wait: WaitSeconds, moment: In
 proof fn streak_is_within_reports(reports: [Report], wait: WaitSeconds) {
   claim if streak_after(reports, wait) is some(streak) {
     0 <= (streak.latest - streak.began).micros() <= time_of_last(reports)
-      and streak.latest == reports.last()?.at.wall
+      and streak.latest == reports.last()?.reading.wall
   }
 
   if reports.size > 0 { streak_is_within_reports(reports[..reports.size - 1], wait) }

@@ -3,11 +3,11 @@ import ./museum { reading_at }
 // Whether reports at these seconds pass a trial of one minute, with or without restarts between.
 fn passes(seconds: [Int]) -> Bool {
   has_restarts = each(false, true)
-  var streak: Streak? = none, previous: Reading? = none
+  var streak: Streak? = none, last_reading: Reading? = none
   for second in seconds {
-    now = reading_at(Moment.from_seconds(second))
-    streak = extend(streak, previous, now, 60)
-    if not has_restarts { previous = now }
+    reading = reading_at(Moment.from_seconds(second))
+    streak = extend(streak, last_reading, reading, 60)
+    if not has_restarts { last_reading = reading }
   }
 
   streak is some(last) and last.has_passed(60)
