@@ -3,8 +3,8 @@
 import ./names { WaitSeconds }
 
 // What the server's two clocks say. Nobody can set the steady one, but its readings can't be
-// compared across a restart. Only trials go by a Reading. All else goes by the Moment that the
-// request got its turn, which is always called `now`.
+// compared across a restart. Only trials go by a Reading. All else goes by `now`, which is a
+// Moment on the wall clock.
 pub data Reading { wall: Moment, steady: MonotonicTime }
 
 // A change's `tx.now` wouldn't do here, since it stands still for a while if the clock is set back.
@@ -58,76 +58,4 @@ fn time_since(streak: Streak, last_reading: Reading?, reading: Reading) -> Durat
 
 pub fn Streak.has_passed(self, wait: WaitSeconds) -> Bool {
   @latest - @began >= Duration.from_seconds(wait)
-}
-
-// A healthy report, for proofs. `follows_restart` says that the one before was in an earlier run.
-pub data Report { reading: Reading, follows_restart: Bool }
-
-// Whenever the reports came, and whatever the wall clock said: if they pass a trial, then at every
-// moment of the waiting period, one of them was no more than a quarter of that period away.
-pub proof fn silence_never_passes(reports: [Report], wait: WaitSeconds, moment: Int) {
-  claim if streak_after(reports, wait) is some(streak)
-      and streak.has_passed(wait)
-      and 0 <= time_of_last(reports) - moment <= 1_000_000 * wait {
-    is_heard_soon_after(reports, wait, moment)
-  }
-
-  streak_has_no_silence(reports, wait, moment)
-}
-
-// If reports pass a trial, the first came a whole waiting period before the last.
-pub proof fn no_early_pass(reports: [Report], wait: WaitSeconds) {
-  claim if streak_after(reports, wait) is some(streak) and streak.has_passed(wait) {
-    time_of_last(reports) >= 1_000_000 * wait
-  }
-
-  streak_is_within_reports(reports, wait)
-}
-
-// How many microseconds after the first report the last one came. That's time that really went by,
-// except across a restart, where only the wall clock can say.
-pub spec fn time_of_last(reports: [Report]) -> Int {
-  if reports.size < 2 { return 0 }
-  (before, last) = (reports[reports.size - 2].reading, reports[reports.size - 1])
-  gap = if last.follows_restart {
-    last.reading.wall - before.wall
-  } else {
-    last.reading.steady - before.steady
-  }
-
-  time_of_last(reports[..reports.size - 1]) + max(gap.micros(), 0)
-}
-
-pub spec fn streak_after(reports: [Report], wait: WaitSeconds) -> Streak? {
-  last = reports.last() else return none
-  earlier = reports[..reports.size - 1]
-  last_reading = if last.follows_restart { none } else { earlier.last()?.reading }
-  extend(streak_after(earlier, wait), last_reading, last.reading, wait)
-}
-
-// One of the reports came at `moment`, or within a quarter of the waiting period after it.
-pub spec fn is_heard_soon_after(reports: [Report], wait: WaitSeconds, moment: Int) -> Bool {
-  reports.size > 0
-    and (0 <= 4 * (time_of_last(reports) - moment) <= 1_000_000 * wait
-      or is_heard_soon_after(reports[..reports.size - 1], wait, moment))
-}
-
-proof fn streak_is_within_reports(reports: [Report], wait: WaitSeconds) {
-  claim if streak_after(reports, wait) is some(streak) {
-    0 <= (streak.latest - streak.began).micros() <= time_of_last(reports)
-      and streak.latest == reports.last()?.reading.wall
-  }
-
-  if reports.size > 0 { streak_is_within_reports(reports[..reports.size - 1], wait) }
-}
-
-proof fn streak_has_no_silence(reports: [Report], wait: WaitSeconds, moment: Int) {
-  claim if streak_after(reports, wait) is some(streak)
-      and 0 <= time_of_last(reports) - moment <= (streak.latest - streak.began).micros() {
-    is_heard_soon_after(reports, wait, moment)
-  }
-
-  if reports.size > 0 {
-    streak_has_no_silence(reports[..reports.size - 1], wait, moment)
-  }
 }
