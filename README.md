@@ -146,7 +146,7 @@ The rest is only tested:
 
 ## The code, in src/
 - **main**, **talk**, **sessions**, **tokens** and **protocol** take connections, sign callers in and parse their lines. **saving** decides how each request is saved, and **turns** keeps a recall from being saved along with a change that may not fit.
-- **commands**, **fleet** and **queries** serve staff. **calls** serves kiosks, and **orders** decides what each should run, finding releases by their **tags**. **neighbors** says when one has to wait for its room's sake, and **holds** when the whole queue has to.
+- **commands**, **fleet** and **queries** serve staff. **calls** serves kiosks, and **orders** decides what each should run, finding releases by their **tags**. **neighbors** says when one has to wait for its room's sake, and **holds** when the whole queue has to. **waiting** says who it's waiting for.
 - **rollout** moves the queue along, with waves from **first_wave**, **wave_search** and **later_waves**.
 - **state** holds the saved **kiosks** and **releases**, and **safety** and **saved_waves** have the rules for every change. **trial** judges healthy reports.
 - **effects** and **evidence** are only for proofs: what each request may change, and what it takes to pass a trial.

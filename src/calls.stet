@@ -10,10 +10,10 @@ import ./rollout
 import ./state { State }
 import ./trial { Reading }
 
-data Outcome {
-  reply: Text,
-  frees_queue: Bool = false,  // The queue may have been waiting for this call.
-}
+// What a call brought about, of the things that matter to the queue.
+type Milestone = confirmed_revert | passed(ReleaseId) | ended_rollout
+
+data Outcome { reply: Text, milestone: Milestone? = none }
 
 // Returns the reply. Trials go by `reading`, and all else by `now`. Without `moves_queue`, it opens
 // no wave.
@@ -89,9 +89,23 @@ pub fn run(
   }
 
   outcome = record(edit state, name, call, now, reading)
-  frees_queue = outcome.frees_queue or holds.may_free_queue(state, state.kiosk(name))
-  if moves_queue and frees_queue { rollout.advance(edit state, now) }
+  if moves_queue and may_free_queue(state, state.kiosk(name), outcome.milestone) {
+    rollout.advance(edit state, now)
+  }
+
   outcome.reply
+}
+
+// Whether the queue may have been waiting for the call that this kiosk just made. Moving the queue
+// can read the whole fleet, so it isn't tried after every call.
+fn may_free_queue(state: State, kiosk: Kiosk, milestone: Milestone?) -> Bool {
+  match milestone {
+    some(:confirmed_revert) => true
+    some(:passed(id)) => kiosk.is_member_of(id)
+    // If this kiosk is away, there may be no revert for the next release to wait for.
+    some(:ended_rollout) => true
+    none => holds.may_have_held_wave(state, kiosk)
+  }
 }
 
 fn record(edit state: State, name: Name, call: Call, now: Moment, reading: Reading) -> Outcome {
@@ -177,7 +191,7 @@ fn confirm(edit state: State, name: Name) -> Outcome {
   was_reverting = kiosk.stage is :reverting
   kiosk.stage = :running
   state.kiosks.put(name, kiosk)
-  Outcome { reply: "OK", frees_queue: was_reverting }
+  Outcome { reply: "OK", milestone: if was_reverting { :confirmed_revert } else { none } }
 }
 
 fn count_healthy(edit state: State, name: Name, reading: Reading) -> Outcome {
@@ -192,7 +206,7 @@ fn count_healthy(edit state: State, name: Name, reading: Reading) -> Outcome {
   if has_passed { kiosk.record_pass(id, state.worth_remembering(kiosk)) }
   state.kiosks.put(name, kiosk)
   if not has_passed { return Outcome { reply: "OK trying" } }
-  Outcome { reply: "OK passed", frees_queue: kiosk.is_member_of(id) }
+  Outcome { reply: "OK passed", milestone: :passed(id) }
 }
 
 // A live release has passed everywhere else, so its failure only sends this kiosk back.
@@ -224,7 +238,5 @@ fn count_failure(edit state: State, name: Name) -> Outcome {
   }
 
   state.kiosks.put(name, kiosk)
-
-  // If this kiosk is away, there may be no revert for the next release to wait for.
-  Outcome { reply: "OK", frees_queue: ends_rollout }
+  Outcome { reply: "OK", milestone: if ends_rollout { :ended_rollout } else { none } }
 }

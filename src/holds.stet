@@ -35,9 +35,10 @@ pub fn is_on_hold(state: State, rolling: ReleaseId, now: Moment) -> Bool {
   state.is_paused or has_dark_kiosk(state, rolling, now)
 }
 
-// Whether a call from this kiosk may be all that the queue is waiting for. It needn't be dark now:
-// if it was when its wave passed, and the clock has since been set back, nothing else would notice.
-pub fn may_free_queue(state: State, kiosk: Kiosk) -> Bool {
+// Whether this kiosk's darkness may have been all that held back a wave that has passed. It needn't
+// be dark now: if it was when the wave passed, and the clock has since been set back, nothing else
+// would notice.
+pub fn may_have_held_wave(state: State, kiosk: Kiosk) -> Bool {
   watch = watch_on(state, kiosk.content) else return false
   kiosk.stage is :running and kiosk.has_passed(watch.release)
 }

@@ -1,11 +1,10 @@
 // The staff's commands that only read.
-import ./holds
 import ./kiosks { Kiosk, Profile }
 import ./names { content_name, Name, ReleaseId }
-import ./neighbors
 import ./protocol { Query }
 import ./releases { Release, Selection }
 import ./state { State }
+import ./waiting { WaitingList }
 
 const page_size = 100
 
@@ -27,17 +26,12 @@ pub fn run(state: State, query: Query, now: Moment) -> Text {
 
 // What the queue is doing, or why it isn't moving.
 fn status(state: State, now: Moment) -> Text {
-  rolling = state.rolling()
   fleet = state.kiosks.all().values()
-  stalled = neighbors.stalled_rooms(state, rolling)
-  watch = holds.watch_on(state, rolling)
-  waiting = fleet.count(kiosk => {
-    is_awaited(state, kiosk, rolling, stalled) or holds.is_dark(kiosk, watch, now)
-  })
-
-  if rolling is some(id) {
+  list = WaitingList(state, now)
+  waiting = fleet.count(kiosk => list.has(state, kiosk))
+  if state.rolling() is some(id) {
     passed = fleet.count(kiosk => kiosk.has_passed(id))
-    dark = fleet.count(kiosk => holds.is_dark(kiosk, watch, now))
+    dark = fleet.count(kiosk => list.is_dark(kiosk))
     return "{state.release(id).status.describe()} release={id} passed={passed} waiting={waiting}"
       + if dark > 0 { " dark={dark}" } else { "" }
   }
@@ -45,11 +39,6 @@ fn status(state: State, now: Moment) -> Text {
   if waiting > 0 { return "reverting waiting={waiting}" }
   id = state.head_of_queue() else return "idle"
   if state.is_paused { "queued release={id}" } else { "blocked release={id}" }
-}
-
-// A kiosk that's held back is shown with its neighbors in service, since they're the cause.
-fn is_awaited(state: State, kiosk: Kiosk, rolling: ReleaseId?, stalled: Set<Name>) -> Bool {
-  state.is_waiting_for(kiosk, rolling) or (not kiosk.is_away and stalled.has(kiosk.profile.room))
 }
 
 fn listing(lines: [Text]) -> Text {
@@ -77,15 +66,11 @@ fn kiosk_line(state: State, name: Name, kiosk: Kiosk) -> Text {
 
 fn waiting_lines(state: State, after: Name?, now: Moment) -> List<Text> {
   var lines = List<Text>()
-  rolling = state.rolling()
-  stalled = neighbors.stalled_rooms(state, rolling)
-  watch = holds.watch_on(state, rolling)
+  list = WaitingList(state, now)
   for row in state.kiosks.all().after(after else "") {
     if lines.size == page_size { break }
     kiosk = row.value()
-    if is_awaited(state, kiosk, rolling, stalled) or holds.is_dark(kiosk, watch, now) {
-      lines.push(kiosk_line(state, row.key(), kiosk))
-    }
+    if list.has(state, kiosk) { lines.push(kiosk_line(state, row.key(), kiosk)) }
   }
 
   lines

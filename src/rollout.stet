@@ -20,7 +20,7 @@ pub fn advance(edit state: State, now: Moment) {
 
   if state.is_paused { return }
   id = state.head_of_queue() else return
-  if state.release(id).status is :rolling(wave) and not state.is_waiting() {
+  if state.release(id).status is :rolling(wave) and not state.is_owed_any_report() {
     if holds.has_dark_kiosk(state, id, now) { return }
     widen(edit state, id, wave, now)
   }
@@ -48,7 +48,7 @@ fn start_next(edit state: State, now: Moment) {
 
   id = state.head_of_queue() else return
   release = state.release(id)
-  if release.status is not :queued or state.is_waiting() { return }
+  if release.status is not :queued or state.is_owed_any_report() { return }
 
   // If the fleet has changed so that no wave is safe, the release waits for it to change again.
   wave = plan_first_wave(state, id, release, now) catch _ { return }

@@ -178,13 +178,14 @@ pub fn State.must_revert(self, kiosk: Kiosk) -> Bool {
   kiosk.stage is :reverting or @has_bad_content(kiosk)
 }
 
-// Whether the queue can't move on until it hears from this kiosk. After a withdrawal, the next
-// release waits for the reverts, so that its first wave doesn't rely on spares that may be blank.
-pub fn State.is_waiting_for(self, kiosk: Kiosk, rolling: ReleaseId?) -> Bool {
+// Whether this kiosk is in service, and has yet to pass the rolling release in its wave or, between
+// rollouts, to confirm a revert. The next release waits for the reverts, so that its first wave
+// doesn't rely on spares that may be blank. waiting.stet has the other reasons to wait for a kiosk.
+pub fn State.is_owed_report_by(self, kiosk: Kiosk, rolling: ReleaseId?) -> Bool {
   if rolling is some(id) { kiosk.holds_up(id) } else { not kiosk.is_away and @must_revert(kiosk) }
 }
 
-pub fn State.is_waiting(self) -> Bool {
+pub fn State.is_owed_any_report(self) -> Bool {
   rolling = @rolling()
-  @kiosks.all().any(row => @is_waiting_for(row.value(), rolling))
+  @kiosks.all().any(row => @is_owed_report_by(row.value(), rolling))
 }
