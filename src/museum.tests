@@ -20,7 +20,7 @@ pub data Museum {
   wait_seconds: Int = 60,  // The waiting period that `queue` gives each release.
 }
 
-// A museum's two clocks always agree. main.tests has the tests in which they don't.
+// A museum's two clocks always agree. main.tests and trial.tests set one of them.
 pub fn reading_at(now: Moment) -> Reading {
   Reading { wall: now, steady: MonotonicTime.distant_past() + (now - Moment.epoch()) }
 }

@@ -57,6 +57,8 @@ pub State is store.Tables
 pub const database = saved_state.Database<State>.new()
 
 pub State is saved_state.Stored {
+  // Logs each release that changed. `all_changes` is the table's way to visit just those rows. It's
+  // made for rules and stops at the first false, so the closure always returns true.
   fn add_to_change(before: State, edit after: State, edit tx: saved_state.Tx) {
     _ = after.releases.all_changes(before.releases, (id, _, new_row) => {
       if new_row is some(release) {
@@ -67,7 +69,9 @@ pub State is saved_state.Stored {
     })
   }
 
-  // This runs after every change, and nothing is saved if a rule is broken.
+  // This runs after every change, and nothing is saved if a rule is broken. Both `guard_rule` and
+  // `keeps_rule` check that at run time. A `keeps_rule` is also proved, by the `proved require`
+  // after it, never to be broken by any request.
   fn rules(before: State, after: State, edit tx: saved_state.Tx) {
     is_final = safety.keeps_withdrawals(before, after)
     kept_final = tx.keeps_rule("a withdrawal is final", is_final)

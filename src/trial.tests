@@ -26,7 +26,17 @@ test "a silence starts the trial again" {
   expect passes([0, 15, 31, 46, 61, 76, 91])
 }
 
-test "a clock that jumps either way starts the trial again" {
+test "a report that's years after the last, or before it, by both clocks starts the trial again" {
   expect not passes([0, 15, 30, 45, 4_000_000_000])
   expect not passes([0, 15, 30, 45, 44, 59, 60])
+}
+
+test "setting the wall clock far either way starts the trial again" {
+  last_reading = reading_at(Moment.from_seconds(45))
+  streak = Streak { began: Moment.epoch(), latest: last_reading.wall }
+  var reading = reading_at(Moment.from_seconds(60))
+  expect extend(streak, last_reading, reading, 60).has_passed(60)
+
+  reading.wall += each(-16s, 1h)
+  expect extend(streak, last_reading, reading, 60).began == reading.wall
 }
