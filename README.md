@@ -1,35 +1,77 @@
 # Kiosk Update Waves
-A TCP queue that releases content updates to museum kiosks in widening waves.
+A museum can't afford to have one bad update blank every screen in a gallery. This server sends each update to a few kiosks first, and to more only once those have stayed healthy for a while. If the update fails on the way, every kiosk that took it is sent back to content that worked.
 
-Staff describe each kiosk and queue releases. A release starts with a small first wave that covers every affected model and language, and leaves a kiosk out in each room that has several. Staff can name kiosks to be in it. When every kiosk in a wave has stayed healthy for the waiting period, the next one opens, which also leaves a kiosk out in each room that has several in service. If one fails, the release is withdrawn, and each kiosk that took it is sent back to its own last good release.
+Staff and kiosks talk to the server in lines of text over TCP. The server doesn't carry the content. An update, which is called a *release*, is a location and a SHA-256 digest, and it replaces all of a kiosk's content.
 
-A kiosk in a wave isn't sent the release while its room has other kiosks in service and none of those is *steady*. A kiosk is steady unless its stage is `failed`, `recalled` or `reverting`, or it has been sent the release that's rolling out and hasn't passed it.
+## Taking a release live
+Paste this into bash in the project's folder. It builds and starts the server, adds two kiosks, queues a release, and then plays each kiosk's part. After the build it takes about 20 seconds.
 
-The queue is *on hold* while staff have paused it, or a kiosk that was sent a watched release has gone dark. Then no kiosk is first sent the release that's rolling out, and no release starts, opens another wave or becomes live. Orders that were sent stand, and trials, failures, withdrawals, reverts and live releases go on.
+```bash
+stet build
+TOKEN=$(od -An -N16 -tx1 /dev/urandom | tr -d ' \n')
+echo "Ann's token is $TOKEN"
+STAFF_TOKENS=ann:$TOKEN tmp/main --listen 127.0.0.1:7400 --data "$(mktemp -d)" 2>waves.log &
+SERVER=$!
+sleep 2
 
-## Running it
-`stet build` writes the server to tmp/main. Give each member of staff a token of 16 random bytes:
+# Sends a request on a connection, and prints it with its reply.
+send() { echo "$2" >&"$1"; read -r -u "$1" reply; echo "$2 -> $reply"; }
 
-    TOKEN=$(od -An -N16 -tx1 /dev/urandom | tr -d ' ')
-    STAFF_TOKENS=ann:$TOKEN tmp/main --listen 127.0.0.1:7400 --data data
+# Ann adds two kiosks, and queues a release with a waiting period of eight seconds.
+DIGEST=$(echo "the spring exhibition" | sha256sum | cut -c1-64)
+exec {staff}<>/dev/tcp/127.0.0.1/7400
+send $staff "STAFF $TOKEN"
+send $staff "ADD east touch en atrium"; EAST=${reply#OK }
+send $staff "ADD west touch en atrium"; WEST=${reply#OK }
+send $staff "RELEASE spring /spring.zip $DIGEST 8"
 
-The protocol isn't encrypted, so keep it on a private network or in a tunnel. It's lines of text, which you can type into `nc 127.0.0.1 7400`. Here the replies are on the right, and `…` is a token or a digest:
+# East is the first wave, and west is the second.
+for sign_in in "KIOSK east $EAST" "KIOSK west $WEST"; do
+  send $staff STATUS
+  exec {kiosk}<>/dev/tcp/127.0.0.1/7400
+  send $kiosk "$sign_in"
+  send $kiosk POLL
+  send $kiosk "APPLIED 1"
+  while send $kiosk "HEALTHY 1"; [ "$reply" = "OK trying" ]; do sleep 1; done
+done
 
-    STAFF …                                OK
-    ADD east touch en atrium               OK …   (east's token)
-    ADD west touch en atrium               OK …
-    RELEASE spring /spring.zip … 600       OK 1
-    STATUS                                 OK rolling wave=1 release=1 passed=0 waiting=1
+send $staff RELEASES; head -n 1 <&$staff
+kill $SERVER
+```
 
-And on another connection:
+Each kiosk is told `OK install 1 …`, and its reports get `OK trying` until one gets `OK passed`. The last line shows that the release is live:
 
-    KIOSK east …                           OK
-    POLL                                   OK install 1 /spring.zip … 600
-    APPLIED 1                              OK
-    HEALTHY 1                              OK trying
-    FAILED 1                               OK
-    POLL                                   OK revert factory
-    APPLIED factory                        OK
+    1 spring /spring.zip … 8 live models=touch languages=en
+
+## Running the server
+`stet build` writes the server to tmp/main. It has three settings:
+- `--listen` is the address where staff and kiosks connect. The protocol isn't encrypted, so keep it on a private network or in a tunnel.
+- `--data` is the folder that holds the fleet and the queue, which is `data` by default.
+- `STAFF_TOKENS` lists the staff, as in `ann:TOKEN,bob:TOKEN`. Make each token from 16 random bytes, as the example does.
+
+| Exit code | What it means |
+|-|-|
+| 0 | It shut down cleanly, after SIGTERM or SIGINT. |
+| 1 | It failed in a way that isn't listed here, as when its address is taken. |
+| 2 | A setting is missing or bad, or this build can't keep the data. |
+| 3 | Another server has the data open, or the data's last backup is newer than it. |
+| 4 | The data is damaged. |
+| 101 | It panicked outside any request. |
+| 102 | It ran out of memory. |
+| 143 | A shutdown interrupted a write. |
+
+Read "Limits" below before you rely on the server, and before you restore a copy of its data.
+
+## How a release spreads
+Staff describe each kiosk's model, language and room. A kiosk is *in service* unless they have marked it away, and its *neighbors* are the others in its room.
+
+A release starts with a small first wave that covers every affected model and language, and leaves a kiosk out in each room that has several. Staff can name kiosks to be in it. Each kiosk in a wave has a *trial*, which it passes by reporting healthy throughout the release's waiting period. When they have all passed, a wider wave opens, which also leaves a kiosk out in each room that has several in service. When no kiosk in service is left for another wave, the release is *live*. A kiosk that's away or new gets the newest live release that's for it when it polls.
+
+If a kiosk fails while the release is rolling out, the release is withdrawn, and each kiosk that took it is told to *revert* to its own last good release. Releases roll out one at a time, in order, and the next doesn't start until every kiosk in service has confirmed any revert that it's due.
+
+Two things can make a kiosk wait although it's in a wave:
+- **Its room may need it.** It isn't sent the release while it has neighbors in service and none of those is *steady*. A kiosk is steady unless its stage is `failed`, `recalled` or `reverting`, or it has been sent the release that's rolling out and hasn't passed it.
+- **The queue may be *on hold*.** That's while staff have paused it, or a kiosk that was sent a watched release has gone dark (see "Watching a release"). Then no kiosk is first sent the release that's rolling out, and no release starts, opens another wave or becomes live. Orders that were sent stand, and trials, failures, withdrawals, reverts and live releases go on.
 
 ## The protocol
 A request is one line of up to 4,096 bytes, and the first has to sign in. The reply is `OK …` or `ERR word`, and src/rejection.stet explains the words. A rejected request changes nothing. After `ERR down` or no reply, a write may or may not have been saved, so connect and send it again: a repeated ADD or RELEASE gets `ERR exists`, and TOKEN replaces a token that was lost. A connection is closed after five idle minutes, or five idle seconds if the server is full and a new caller needs its place.
