@@ -76,7 +76,7 @@ Two things can make a kiosk wait although it's in a wave:
 ## The protocol
 A request is one line of up to 4,096 bytes, and the first has to sign in. The reply is `OK …` or `ERR word`, and src/rejection.stet explains the words. A rejected request changes nothing. After `ERR down` or no reply, a write may or may not have been saved, so connect and send it again: a repeated ADD or RELEASE gets `ERR exists`, and TOKEN replaces a token that was lost. A connection is closed after five idle minutes, or five idle seconds if the server is full and a new caller needs its place.
 
-Names have 1 to 64 of `a-z 0-9 - _ .`. There's room for 5,000 kiosks and 100,000 releases. A POLL skips the releases that aren't on offer to its kiosk without reading them. The exception is a live one that's newer than the kiosk's content, and only leaves it out by a list of four or more names, so tens of thousands of those would slow it.
+Names have 1 to 64 of `a-z 0-9 - _ .`.
 
 ### Staff
 | Request | What it does |
@@ -125,15 +125,6 @@ Darkness takes `watch` seconds to show, so the next wave may have been sent the 
 
 RESUME doesn't clear darkness, and a kiosk that's still silent is dark again after BACK. While a first wave is open, AWAY brings in a stand-in, and is refused if there's no safe one.
 
-### When the disk is full
-Most writes get `ERR down`, including HEALTHY and an ordinary POLL. WITHDRAW, PAUSE, FAILED and a revert's POLL and APPLIED are saved from a small reserve. In a recall of 5,000 kiosks, that was measured to hold **about 4,400 calls** with names like `kiosk-123` and `gallery-45`, and about 1,700 if every name has 64 characters. It holds fewer once kiosks have passed many releases.
-
-**After that, WITHDRAW, PAUSE and FAILED may be refused too,** so send the first two early. A kiosk whose content is on record as withdrawn or failed is still told to revert at every POLL. That POLL isn't saved, so its stage and `seen` don't change, and its APPLIED gets `ERR down`. Once there's room, that APPLIED gets `ERR stale` until it has polled again.
-
-The reserve is never spent on starting a release, so after a recall the next one is `blocked`. Once there's room, send RESUME or restart the server.
-
-Free some space before you restart the server. If it starts on a full disk it still gives reverts, but may save nothing, since it needs room for a copy of its data.
-
 ### Kiosks
 `content` is a release's id, or `factory` for what the kiosk came with.
 
@@ -149,7 +140,48 @@ Free some space before you restart the server. If it starts on a full disk it st
 
 Poll every minute or so, even after passing a trial, and after `ERR stale`.
 
+## Limits
+### Copies of the data
+**An older or cut copy of the data folder can lose a recall, and reuse ids.**
+- On an older copy, a release that was withdrawn since may be rolling out or live again. If the copy is from before a release was queued, a kiosk's FAILED for it gets `ERR stale`, and its id goes to a new release with other content.
+- If a copy has lost its last bytes, the server starts without the last write, even a confirmed WITHDRAW, and only the log says that bytes were dropped. One that was cut in half was refused with exit code 4.
+
+After you restore a copy, read RELEASES and send any lost WITHDRAW again, before you let the kiosks connect.
+
+### When the disk is full
+**A full disk looks like silent kiosks.** Most writes get `ERR down`, including HEALTHY and an ordinary POLL, so trials stop and no release can be collected. STATUS still says `rolling`, and only the server's log names the cause. Check the disk before you mark kiosks AWAY.
+
+WITHDRAW, PAUSE, FAILED and a revert's POLL and APPLIED are saved from a small reserve. In a recall of 5,000 kiosks, that was measured to hold **about 4,400 calls** with names like `kiosk-123` and `gallery-45`, and about 1,700 if every name has 64 characters. It holds fewer once kiosks have passed many releases.
+
+**After that, WITHDRAW, PAUSE and FAILED may be refused too,** so send the first two early. A kiosk whose content is on record as withdrawn or failed is still told to revert at every POLL. That POLL isn't saved, so its stage and `seen` don't change, and its APPLIED gets `ERR down`. Once there's room, that APPLIED gets `ERR stale` until it has polled again.
+
+The reserve is never spent on starting a release, so after a recall the next one is `blocked`. Once there's room, send RESUME or any other staff write, or restart the server. RESUME can't use the reserve either, and a pause stands if it's refused.
+
+Free some space before you restart the server. If it starts on a full disk it still gives reverts, but may save nothing, since it needs room for a copy of its data.
+
+### When memory or connections run short
+WITHDRAW, PAUSE, FAILED and reverts are saved even when memory is too short for other writes. STATUS may then have its connection reset, so go by the reply to the write itself. If there isn't the memory to start the next release, it's `blocked` as it is on a full disk.
+
+Kiosks have no quota, since one could turn away a real FAILED. So one faulty kiosk can use up the disk's reserve, or keep every connection busy. With no connection free, staff get `ERR overloaded` and can't send WITHDRAW.
+
+### Setting the clock
 A trial goes by the time that really passes. Setting the server's clock while it runs may start a trial again, and never brings a pass nearer. **Across a restart the server can only go by its clock.** If that's set between a kiosk's last report before the restart and its first one after, it can hide a silence, or add up to a quarter of the waiting period.
+
+Darkness goes by the server's clock, so setting that back shortens a silence. Putting a fast clock right can hide a dead kiosk for long enough that the release becomes live.
+
+### What waves don't catch
+- **A live release stays live, even if it fails everywhere.** Only the kiosk that sends FAILED goes back, and new kiosks are still told to install it. If kiosks go silent instead, STATUS says `idle`, even with `watch=`. Staff have to WITHDRAW it.
+- **AWAY can make a release live.** A later wave moves on with no stand-in for a silent kiosk that's marked away. If that was the last wave, the kiosk's FAILED then recalls nobody else.
+- **A room's spare may be dead.** A kiosk counts as a spare and as steady even if it has never called. KIOSKS shows when each was last `seen`.
+- **Withdrawn content can return under another name.** A withdrawal doesn't cover another release with the same digest, so if one part of a split release fails, withdraw the others.
+
+### When there's no first wave
+- **AWAY can block a queued release, and nothing says why.** STATUS says `blocked`, WAITING is empty, and later releases wait. Look in KIOSKS for one that's away and is its room's only spare, or the only kiosk of an affected model or language.
+- **While a first wave is open, the order of ADDs matters.** A kiosk of a new model or language joins the wave, and gets `ERR no_safe_wave` if that leaves its room no spare, so add the spare first. No kiosk in a wave can be described or retired until the rollout ends, even to mend a typo.
+- **The search for a first wave gives up after 20,000 tries,** even if there is a safe one. The release gets `ERR gave_up`, or is `blocked` if it was already queued. That took a contrived fleet, and naming one well-chosen kiosk in `first=` got past it.
+
+### Sizes
+There's room for 5,000 kiosks and 100,000 releases. A POLL skips the releases that aren't on offer to its kiosk without reading them. The exception is a live one that's newer than the kiosk's content, and only leaves it out by a list of four or more names, so tens of thousands of those would slow it.
 
 ## What's proved, checked and tested
 The proofs are about a request once it has been parsed, and what it does to the server's records. They leave out requests that panic, and take the store's tables on trust. For all of them, it's only tested that kiosks and releases are saved as staff typed them, that a change reaches the disk, and that POLL's reply gives the order that was worked out, with the right location and digest.
