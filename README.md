@@ -184,43 +184,77 @@ Darkness goes by the server's clock, so setting that back shortens a silence. Pu
 There's room for 5,000 kiosks and 100,000 releases. A POLL skips the releases that aren't on offer to its kiosk without reading them. The exception is a live one that's newer than the kiosk's content, and only leaves it out by a list of four or more names, so tens of thousands of those would slow it.
 
 ## What's proved, checked and tested
-The proofs are about a request once it has been parsed, and what it does to the server's records. They leave out requests that panic, and take the store's tables on trust. For all of them, it's only tested that kiosks and releases are saved as staff typed them, that a change reaches the disk, and that POLL's reply gives the order that was worked out, with the right location and digest.
+A promise that's *proved* holds for every request and every fleet. One that's *checked* is tested by the server on each change, and nothing is saved if the check fails. One that's *only tested* has held in the cases that the tests try. The sections after the table give the exact terms.
 
-Proved:
+| Promise | How it's assured | The part that's only tested |
+|-|-|-|
+| Silence never passes a trial. | Proved | That a trial goes on through a restart. |
+| No kiosk is given a withdrawn release, or one that isn't for it. | Proved | |
+| A first wave covers every affected model and language, and no wave opens with a whole shared room. | Checked | That a safe first wave is found when there is one. |
+| A release only spreads once its waves have passed. | Checked | |
+| A later wave has at most twice as many kiosks as have passed. | Proved | Counting the passes, that no other kiosk joins the wave, and that it's as large as it may be. |
+| A kiosk waits while none of its neighbors in service is steady. | Proved | |
+| A failure stops a rollout. | Proved | That a kiosk's other valid reports are accepted, including FAILED for a live release. |
+| A recalled kiosk is sent back to its own last good release. | Proved | That its record of passes is in order, and drops its oldest when it's full. |
+| A kiosk is sent the newest release that it may run. | Proved | That after a live release fails on it, it skips just that one and older ones. |
+| No rollout spreads during a pause, or while a kiosk is dark. | Proved | Which calls count as hearing from a kiosk. |
+| The kiosks that staff name are in the first wave. | Proved | That a name gives no place later, and that others are only added for what the named ones leave untried. |
+| Only staff give commands, and a kiosk only speaks for itself. | Proved | Hashing the tokens, that TOKEN stops the old one from working, and that no reply to a caller who has signed in depends on another's token. |
+| Starting a release never spends the disk's reserve. | Proved | That RETIRE doesn't move the queue on in the same change. |
+| A recall gets through when room is short. | Only tested | All of it. |
+| A confirmed write survives a crash or a power failure. | Only tested | All of it. |
+| The queue keeps moving. | Only tested | All of it. |
+
+These caveats apply to every row:
+- The proofs are about a request once it has been parsed, and what it does to the server's records. They leave out requests that panic, and take the store's tables on trust.
+- It's only tested that kiosks and releases are saved as staff typed them, that a change reaches the disk, and that POLL's reply gives the order that was worked out, with the right location and digest.
+- It's only tested that the checks run whenever they should.
+
+### Proved
 - No order names a withdrawn release, and no request can undo a withdrawal.
 - A kiosk is only given a release that's for its model, language and room. While that release is rolling out, the kiosk also has to be in one of its waves.
 - No request first sends a kiosk a release that's rolling out while it has neighbors in service and none of them is steady.
 - Only PAUSE and RESUME begin and end a pause. During one, no kiosk is first sent a release that's rolling out, and no release starts, opens another wave or becomes live.
-- While a kiosk is dark for a release, that release isn't sent to another kiosk, and doesn't open another wave or become live. Which calls count as hearing from a kiosk is only tested.
-- Unless a kiosk is due a revert, its order is never for older content than it was last sent. If it may run newer releases, its order is to install the newest that neither its neighbors nor a hold keep from it. The exception is a kiosk on which a live release has failed, which skips that one and older ones until BACK. That it skips just those is only tested.
-- WITHDRAW withdraws any release, and a kiosk's FAILED withdraws the one it was given if that's rolling out. A hold stops neither of them, nor a revert. That a kiosk's other valid reports are accepted, including FAILED for a live release, is only tested.
+- While a kiosk is dark for a release, that release isn't sent to another kiosk, and doesn't open another wave or become live.
+- Unless a kiosk is due a revert, its order is never for older content than it was last sent. If it may run newer releases, its order is to install the newest that neither its neighbors nor a hold keep from it. The exception is a kiosk on which a live release has failed, which skips that one and older ones until BACK.
+- WITHDRAW withdraws any release, and a kiosk's FAILED withdraws the one it was given if that's rolling out. A hold stops neither of them, nor a revert.
 - A kiosk's order is a revert just when its content has failed, been withdrawn or stopped suiting it, or it hasn't confirmed its last revert. Only its own APPLIED confirms one.
-- A revert is to the last release on the kiosk's record of passes that it may still run. Until that record holds 64, a release only leaves it by being withdrawn or failing on that kiosk. That the record is in order, and drops its oldest when it's full, is only tested.
+- A revert is to the last release on the kiosk's record of passes that it may still run. Until that record holds 64, a release only leaves it by being withdrawn or failing on that kiosk.
 - The revert that's given without being saved is to that same release. There's one just when the kiosk's content is on record as withdrawn or failed, or it has a revert to confirm.
 - A kiosk only passes a release by its own HEALTHY reports for that release. The ones accepted since its last APPLIED must span the whole waiting period, with no gap of more than a quarter of it. That's by the machine's steady clock, which can't be set, except that a gap with a restart in it goes by the ordinary one. No other request, from anyone, counts toward a pass.
-- When a release starts, each kiosk on its `first=` list that's in service, and that the release is for, is in its first wave. That a name gives no place later is only tested.
-- The plan for a later wave has at most twice as many kiosks as have passed. Counting the passes, and that no other kiosk joins the wave, are only tested.
-- A WITHDRAW, PAUSE or kiosk's call that asks for the disk's reserve never moves the queue on in the same change. That RETIRE doesn't is only tested.
-- No staff request runs until the server library has accepted a staff token on that connection. Each call of a kiosk's is checked against the saved hash of its token, and a refusal says only that they don't match, though how long it takes isn't covered. Hashing the tokens, and that TOKEN stops the old one from working, are only tested.
+- When a release starts, each kiosk on its `first=` list that's in service, and that the release is for, is in its first wave.
+- The plan for a later wave has at most twice as many kiosks as have passed.
+- A WITHDRAW, PAUSE or kiosk's call that asks for the disk's reserve never moves the queue on in the same change.
+- No staff request runs until the server library has accepted a staff token on that connection. Each call of a kiosk's is checked against the saved hash of its token, and a refusal says only that they don't match, though how long it takes isn't covered.
 - A kiosk's call can't add, remove, describe or report for any other kiosk, change its own description, or queue a release. It can only withdraw the release that it was given, by FAILED, and not once that's live.
 
-Checked at run time, and nothing is saved if a check fails. It's proved that a wave that passes the first two checks spares its rooms as they say. That the checks run whenever they should is only tested.
+### Checked at run time
+It's proved that a wave that passes the first two checks spares its rooms as they say.
 - When a first wave opens, and after each change to the fleet while it's open, its kiosks in service cover every affected model and language, and each shared room that it touches has a kiosk in service outside it.
 - When any wave opens, each room with several kiosks in service has one in service that's in no wave or has passed.
 - A kiosk only joins a wave of a release that's for it, and stays there, with the same description, until the rollout ends.
 - A release only opens another wave or becomes live once each kiosk in its waves has passed or been marked away. It leaves its first wave only when every affected model and language has passed, and no failure of it can be saved while it goes on rolling out.
 - Releases roll out one at a time, in order, so none starts while a kiosk is dark. Their content, waiting period, watch and `first=` list never change, and who they're for can only shrink.
 
-The rest is only tested:
-- Parsing and the wording of replies, and that no reply to a caller who has signed in depends on another's token.
-- That a safe first wave is found when there is one, that it only adds to the named kiosks for what they leave untried, that a later wave is as large as it may be, who WAITING lists and STATUS counts, and that the queue keeps moving: the request that ends a hold moves it on, and a release that has started becomes live if there's no pause and every kiosk in service behaves and isn't dark. Random histories are compared with a separate record of the rules, and test/largest_fleet.py takes 5,000 kiosks through a rollout on the built server. test/longest_history.py times their POLLs with 100,000 releases. slow/dark_fleet.py, which is run by hand, has them all go dark.
-- That confirmed writes survive crashes and power failures, and that a trial goes on through a restart.
-- That WITHDRAW, PAUSE, FAILED and reverts are saved when room is short, whatever is queued next. src/saving.tests fills a fake disk, test/short_of_room.py fills the built server's memory, and test/many_connections.py takes all of its connections and leaves them idle. They can't be if the disk refuses every write, if its reserve is used up, or if every connection is busy. Kiosks have no quota, so one faulty kiosk can cause either of the last two.
-- That POLL falls back on an unsaved revert when the disk can take nothing more.
+### Only tested
+Besides the table's last column, these are only tested:
+- Requests are parsed, and replies are worded, as this page says. WAITING lists the right kiosks, and STATUS counts them.
+- The queue keeps moving. The request that ends a hold moves it on, and a release that has started becomes live if there's no pause and every kiosk in service behaves and isn't dark.
+- Confirmed writes survive crashes and power failures.
+- WITHDRAW, PAUSE, FAILED and reverts are saved when room is short, whatever is queued next. They can't be if the disk refuses every write, if its reserve is used up, or if every connection is busy.
+- POLL falls back on an unsaved revert when the disk can take nothing more.
+
+### Running the proofs and tests
+Run `stet prove`, and then `stet test --scripts`.
+- src/histories.tests compares random histories with a separate record of the rules. src/main.tests simulates races, power failures and a clock that's set, and src/saving.tests fills a fake disk.
+- The scripts run the built server. test/largest_fleet.py takes 5,000 kiosks through a rollout, and test/longest_history.py times their POLLs with 100,000 releases. test/short_of_room.py fills the server's memory, test/many_connections.py takes all of its connections and leaves them idle, and test/exit_codes.py tries codes 2 and 3.
+- slow/dark_fleet.py, which is run by hand, has 5,000 kiosks go dark.
 
 ## The code, in src/
-- **main**, **talk**, **sessions**, **tokens** and **protocol** take connections, sign callers in and parse their lines. **saving** decides how each request is saved, and **turns** keeps a recall from being saved along with a change that may not fit.
-- **commands**, **fleet** and **queries** serve staff. **calls** serves kiosks, and **orders** decides what each should run, finding releases by their **tags**. **neighbors** says when one has to wait for its room's sake, and **holds** when the whole queue has to. **waiting** says who it's waiting for.
+- **main**, **talk**, **sessions**, **tokens** and **protocol** take connections, sign callers in and parse their lines. **names** limits what's in a line, and **rejection** lists the reasons for refusing one.
+- **saving** decides how each request is saved, and **turns** keeps a recall from being saved along with a change that may not fit.
+- **commands**, **fleet** and **queries** serve staff, and **waiting** says who the queue is waiting for.
+- **calls** serves kiosks, and **trial** judges their healthy reports. **orders** decides what each should run, finding releases by their **tags**. **neighbors** says when one has to wait for its room's sake, and **holds** when the whole queue has to.
 - **rollout** moves the queue along, with waves from **first_wave**, **wave_search** and **later_waves**.
-- **state** holds the saved **kiosks** and **releases**, and **safety** and **saved_waves** have the rules for every change. **trial** judges healthy reports.
+- **state** holds the saved **kiosks** and **releases**, and **safety** and **saved_waves** have the rules for every change.
 - **effects** and **evidence** are only for proofs: what each request may change, and what it takes to pass a trial.
