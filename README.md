@@ -184,23 +184,23 @@ Darkness goes by the server's clock, so setting that back shortens a silence. Pu
 There's room for 5,000 kiosks and 100,000 releases. A POLL skips the releases that aren't on offer to its kiosk without reading them. The exception is a live one that's newer than the kiosk's content, and only leaves it out by a list of four or more names, so tens of thousands of those would slow it.
 
 ## What's proved, checked and tested
-A promise that's *proved* holds for every request and every fleet. One that's *checked* is tested by the server on each change, and nothing is saved if the check fails. One that's *only tested* has held in the cases that the tests try. The sections after the table give the exact terms.
+A promise that's *proved* holds for every request and every fleet. One that's *checked* is enforced by the server as it runs, and a change that breaks it isn't saved. One that's *only tested* has held in the cases that the tests try. The sections after the table give the exact terms.
 
 | Promise | How it's assured | The part that's only tested |
 |-|-|-|
-| Silence never passes a trial. | Proved | That a trial goes on through a restart. |
+| Silence never passes a trial, unless the clock is set across a restart. | Proved | That a trial goes on through a restart. |
 | No kiosk is given a withdrawn release, or one that isn't for it. | Proved | |
 | A first wave covers every affected model and language, and no wave opens with a whole shared room. | Checked | That a safe first wave is found when there is one. |
 | A release only spreads once its waves have passed. | Checked | |
 | A later wave has at most twice as many kiosks as have passed. | Proved | Counting the passes, that no other kiosk joins the wave, and that it's as large as it may be. |
-| A kiosk waits while none of its neighbors in service is steady. | Proved | |
+| A release that's rolling out isn't first sent to a kiosk that its room needs. | Proved | |
 | A failure stops a rollout. | Proved | That a kiosk's other valid reports are accepted, including FAILED for a live release. |
 | A recalled kiosk is sent back to its own last good release. | Proved | That its record of passes is in order, and drops its oldest when it's full. |
-| A kiosk is sent the newest release that it may run. | Proved | That after a live release fails on it, it skips just that one and older ones. |
+| A kiosk is sent the newest release that it may run, unless it has to revert or wait. | Proved | That after a live release fails on it, it skips just that one and older ones. |
 | No rollout spreads during a pause, or while a kiosk is dark. | Proved | Which calls count as hearing from a kiosk. |
 | The kiosks that staff name are in the first wave. | Proved | That a name gives no place later, and that others are only added for what the named ones leave untried. |
 | Only staff give commands, and a kiosk only speaks for itself. | Proved | Hashing the tokens, that TOKEN stops the old one from working, and that no reply to a caller who has signed in depends on another's token. |
-| Starting a release never spends the disk's reserve. | Proved | That RETIRE doesn't move the queue on in the same change. |
+| A change that asks for the disk's reserve opens no wave. | Proved | That RETIRE, which gets the reserve without asking, opens none with it either. |
 | A recall gets through when room is short. | Only tested | All of it. |
 | A confirmed write survives a crash or a power failure. | Only tested | All of it. |
 | The queue keeps moving. | Only tested | All of it. |
